@@ -1,0 +1,61 @@
+// The commands that keep the repertoire.
+import cli
+import /src/logbook { Logbook }
+import /src/names { Name }
+import /src/repertoire { Meters, Show }
+import ./wording { Refusal, meters }
+
+pub data ShowOptions {
+  songs: List<Name>,       // a song in the show
+  performers: List<Name>,  // someone the show can't go on without
+  max_sea: Meters?,        // the highest waves that it can play in
+  replace: Bool,           // replace the show that has this name
+}
+
+pub ShowOptions is cli.Cli {
+  songs as "-s --song SONG"
+  performers as "-p --performer NAME"
+  max_sea as "--max-sea METERS"
+}
+
+pub fn add(edit book: Logbook, typed: Name, options: ShowOptions) -> Text {
+  name = book.show_names().spell(typed)
+  if book.shows.has(name) and not options.replace {
+    fail Refusal { message: "there's already a show called {name}. To change it, add --replace" }
+  }
+
+  show = Show {
+    songs: book.song_names().spell_all(options.songs),
+    performers: book.performer_names().spell_all(options.performers),
+    max_sea: options.max_sea,
+  }
+
+  book.shows[name] = show
+  describe(name, show)
+}
+
+pub fn retire(edit book: Logbook, typed: Name) -> Text {
+  name = find(book, typed)
+  book.shows.retain((other, _) => other != name)
+  "{name} is out of the repertoire.\n"
+}
+
+pub fn list(book: Logbook) -> Text {
+  if book.shows.is_empty() { return "There are no shows.\n" }
+  book.shows.map((name, show) => describe(name, show)).join("")
+}
+
+// Returns the name as the repertoire spells it.
+pub fn find(book: Logbook, typed: Name) -> Name {
+  name = book.show_names().spell(typed)
+  if not book.shows.has(name) { fail Refusal { message: "there's no show called {name}" } }
+  name
+}
+
+fn describe(name: Name, show: Show) -> Text {
+  seas = if show.max_sea is some(limit) { "seas up to {meters(limit)}" } else { "any sea" }
+  var text = "{name} ({seas})\n"
+  if not show.performers.is_empty() { text.add("  Performers: {show.performers.join(", ")}\n") }
+  if not show.songs.is_empty() { text.add("  Songs: {show.songs.join(", ")}\n") }
+  text
+}

@@ -1,0 +1,38 @@
+// The names of shows, songs, performers and groups.
+import unicode
+
+pub type Name = Text where is_name(it), "a name can't be blank or hold control characters"
+
+fn is_name(text: Str) -> Bool {
+  not unicode.trim(text).is_empty() and not text.char_list().any(char => char.is_unsafe_to_print())
+}
+
+// Gives each typed name the spelling that the logbook already has for it. Every name passes through
+// here on its way in, so the rest of the program can compare names with `==`.
+pub type Speller { by_key: Map<Text, Name> }
+
+pub fn Speller.new(known: [Name]) -> Speller {
+  Speller { by_key: Map.of(Set.of(known).keys(), name => (unicode.name_key(name), name)) }
+}
+
+pub fn Speller.spell(self, typed: Name) -> Name {
+  @by_key.get(unicode.name_key(typed)) else unicode.trim(typed)
+}
+
+// A name that's typed twice is kept once.
+pub fn Speller.spell_all(self, typed: [Name]) -> List<Name> {
+  var keys = Set<Text>(), spelled = List<Name>()
+  for name in typed {
+    if keys.add(unicode.name_key(name)) { spelled.push(@spell(name)) }
+  }
+
+  spelled
+}
+
+test "a known name keeps its spelling, whatever the case, padding or form of its accents" {
+  expect Speller(["Café"]).spell(" CAFE\u{301} ") == "Café"
+  expect Speller(["Café"]).spell(" Cafe ") == "Cafe"
+}
+
+expect Speller(["Ana"]).spell_all(["Bo", "ana", "BO"]) == ["Bo", "Ana"]
+expect not is_name(each("", " ", "a\nb", "\u{1b}[0m"))

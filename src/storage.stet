@@ -1,0 +1,19 @@
+// Keeps the logbook in one JSON file.
+import io
+import json
+import ./logbook { Logbook }
+
+pub fn load(path: Path) -> Logbook { json.decode_saved<Logbook>(io.read(path)) }
+
+// Saves all of a change or none of it, while other runs wait, and returns the change's reply. It
+// starts a new logbook if the file is missing.
+pub fn update<E>(path: Path, change: pure fn(edit Logbook) -> Text fails E) -> Text {
+  var reply = ""
+  io.update(path, contents => {
+    var book = if contents is some(saved) { json.decode_saved<Logbook>(saved) } else { Logbook() }
+    reply = change(edit book)
+    "{json.pretty(json.encode(book))}\n".into_bytes()
+  })
+
+  reply
+}
