@@ -3,6 +3,8 @@ import cli
 import io
 import json
 import system
+import time { Date }
+import ./commands/groups { BoardOptions, RejoinOptions, SplitOptions }
 import ./commands/shows { ShowOptions }
 import ./commands/wording { Refusal }
 import ./names { Name }
@@ -18,14 +20,27 @@ Options is cli.Cli { logbook as "--logbook FILE", command as "COMMAND" }
 
 type Command =
   | show(name: Name, ShowOptions)  // add a show to the repertoire
-  | retire(show: Name)             // take a show out of the repertoire
-  | shows                          // list the repertoire
+  | retire(show: Name)  // take a show out of the repertoire
+  | shows  // list the repertoire
+  | board(group: Name, BoardOptions)  // add a group of passengers
+  | leave(group: Name, date: Date)  // change the day that a group leaves
+  | rejoin(group: Name, RejoinOptions)  // bring a group back after some nights ashore
+  | split(group: Name, new_group: Name, SplitOptions)  // give part of a group its own name
+  | remove_group(group: Name)  // remove a group that was entered by mistake
+  | groups  // list the groups
 
 fn run(command: Command, path: Path) -> Text {
   match command {
     :show(name, options) => update(path, (edit book) => shows.add(edit book, name, options))
     :retire(name) => update(path, (edit book) => shows.retire(edit book, name))
     :shows => shows.list(load(path))
+    :board(name, options) => update(path, (edit book) => groups.board(edit book, name, options))
+    :leave(name, date) => update(path, (edit book) => groups.leave(edit book, name, date))
+    :rejoin(name, options) => update(path, (edit book) => groups.rejoin(edit book, name, options))
+    :split(name, part, options) =>
+      update(path, (edit book) => groups.split(edit book, name, part, options))
+    :remove_group(name) => update(path, (edit book) => groups.remove(edit book, name))
+    :groups => groups.list(load(path))
   }
 }
 
