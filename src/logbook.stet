@@ -1,14 +1,33 @@
 // Everything that the director has entered.
 import json { Json }
+import time { Date }
+import ./conditions { Conditions, Obstacle }
 import ./names { Name, Speller }
 import ./passengers { Group }
 import ./repertoire { Show }
 
-pub type Logbook { pub shows: Map<Name, Show> = Map(), pub groups: Map<Name, Group> = Map() }
+pub type Logbook {
+  pub shows: Map<Name, Show> = Map(),
+  pub groups: Map<Name, Group> = Map(),
+  pub conditions: Conditions = Conditions(),
+}
 
 pub Logbook is Json { is_saved = true }
 
 pub fn Logbook.new() -> Logbook { Logbook {} }
+
+pub fn Logbook.obstacle(self, name: Name, date: Date) -> Obstacle? {
+  claim (result is none) == @can_play(name, date)
+
+  show = @shows.get(name) else return :retired
+  @conditions.obstacle(show, date)
+}
+
+pub spec fn Logbook.can_play(self, name: Name, date: Date) -> Bool {
+  @shows.get(name) is some(show)
+    and @conditions.has_performers(show, date)
+    and @conditions.is_calm_enough(show, date)
+}
 
 pub fn Logbook.show_names(self) -> Speller { Speller(@shows.keys()) }
 
@@ -17,5 +36,5 @@ pub fn Logbook.group_names(self) -> Speller { Speller(@groups.keys()) }
 pub fn Logbook.song_names(self) -> Speller { Speller(@shows.values().flat_map(show => show.songs)) }
 
 pub fn Logbook.performer_names(self) -> Speller {
-  Speller(@shows.values().flat_map(show => show.performers))
+  Speller(@shows.values().flat_map(show => show.performers) + @conditions.entered_performers())
 }

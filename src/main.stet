@@ -4,19 +4,26 @@ import io
 import json
 import system
 import time { Date }
+import ./commands/daily
 import ./commands/groups { BoardOptions, RejoinOptions, SplitOptions }
 import ./commands/shows { ShowOptions }
 import ./commands/wording { Refusal }
+import ./dates { Span }
 import ./names { Name }
+import ./repertoire { Meters }
 import ./storage { load, update }
 
 // Chooses a cruise lounge's nightly shows, so that few passengers sit through a repeat.
+// A DATE is written as 2025-03-01. DATES is one of those, or a range such as
+// 2025-03-01..2025-03-07.
 data Options {
   logbook: cli.File?,  // where everything is kept (default: lounge.json)
   command: Command,
 }
 
 Options is cli.Cli { logbook as "--logbook FILE", command as "COMMAND" }
+
+type Names = List<Name> where it.size > 0
 
 type Command =
   | show(name: Name, ShowOptions)  // add a show to the repertoire
@@ -28,6 +35,10 @@ type Command =
   | split(group: Name, new_group: Name, SplitOptions)  // give part of a group its own name
   | remove_group(group: Name)  // remove a group that was entered by mistake
   | groups  // list the groups
+  | sea(dates: Span, meters: Meters)  // enter the wave height
+  | available(dates: Span, performers: Names)  // enter who can perform
+  | unavailable(dates: Span, performers: Names)  // enter who can't perform after all
+  | possible(date: Date)  // say which shows can play, and why the others can't
 
 fn run(command: Command, path: Path) -> Text {
   match command {
@@ -41,6 +52,12 @@ fn run(command: Command, path: Path) -> Text {
       update(path, (edit book) => groups.split(edit book, name, part, options))
     :remove_group(name) => update(path, (edit book) => groups.remove(edit book, name))
     :groups => groups.list(load(path))
+    :sea(dates, height) => update(path, (edit book) => daily.enter_sea(edit book, dates, height))
+    :available(dates, performers) =>
+      update(path, (edit book) => daily.enter_performers(edit book, dates, performers, true))
+    :unavailable(dates, performers) =>
+      update(path, (edit book) => daily.enter_performers(edit book, dates, performers, false))
+    :possible(date) => daily.list_possible(load(path), date)
   }
 }
 

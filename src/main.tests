@@ -71,11 +71,38 @@ test "a group can't be counted twice, or leave before it boards" with scenarios 
   })
 }
 
+test "a show needs all of its performers, and seas that are known to be within its limit"
+    with scenarios {
+  with_lounge(() => {
+    lounge("show Aerial -p Ana -p Bo --max-sea 1.5")
+    lounge("available 2025-03-01..2025-03-05 ana bo")
+    lounge("unavailable 2025-03-02 BO")
+    lounge("sea 2025-03-01..2025-03-04 1.5")
+    lounge("sea 2025-03-03 1.51")
+    for (day, sea, verdict) in [
+      (1, "1.5 m", "can play"),
+      (2, "1.5 m", "can't play: Bo isn't available"),
+      (3, "1.51 m", "can't play: seas of 1.51 m are over its limit of 1.5 m"),
+      (4, "1.5 m", "can play"),
+      (5, "unknown", "can't play: the seas haven't been entered"),
+      (6, "unknown", "can't play: Ana isn't available"),
+    ] {
+      expect lounge("possible 2025-03-0{day}") == "Seas on 2025-03-0{day}: {sea}\nAerial  {verdict}"
+    }
+
+    expect_refusal("unavailable 2025-03-01 Bo Anna", "no show has a performer called Anna")
+  })
+}
+
 test "a value that makes no sense is rejected before anything is saved" with scenarios {
   with_lounge(() => {
     for arguments in [
       "show ' '",
       "show Piano --max-sea -1",
+      "sea 2025-03-01 -0.5",
+      "sea 2025-03-01 2.501",
+      "sea 2025-03-02..2025-03-01 1",
+      "available 2025-03-01",
       "board Miami --people 0 --on 2025-03-01 --until 2025-03-08",
       "board Miami --people 9223372036854775807 --on 2025-03-01 --until 2025-03-08",
       "board Miami --people 9 --on 2025-03-01 --until 2025-03-01",

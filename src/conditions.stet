@@ -1,0 +1,87 @@
+// The seas and the performers of each evening, and which shows they allow.
+import json { Json }
+import time { Date }
+import ./dates { Span }
+import ./names { Name }
+import ./repertoire { Meters, Show }
+
+data SeaEntry { dates: Span, height: Meters }
+data PerformerEntry { dates: Span, performers: List<Name>, are_available: Bool }
+
+// Entries are kept in the order that they were made, and the latest one for an evening wins.
+pub type Conditions { seas: List<SeaEntry> = [], performers: List<PerformerEntry> = [] }
+
+pub Conditions is Json
+
+pub fn Conditions.new() -> Conditions {
+  claim every date: Date { result.sea(date) is none }
+  claim every performer: Name {
+    every date: Date { not result.is_available(performer, date) }
+  }
+
+  Conditions {}
+}
+
+pub fn Conditions.sea(self, date: Date) -> Meters? {
+  @seas.last_where(entry => entry.dates.has(date))?.height
+}
+
+pub fn Conditions.is_available(self, performer: Name, date: Date) -> Bool {
+  latest =
+    @performers.last_where(entry => entry.dates.has(date) and entry.performers.has(performer))
+  latest is some(entry) and entry.are_available
+}
+
+pub fn Conditions.entered_performers(self) -> List<Name> {
+  @performers.flat_map(entry => entry.performers)
+}
+
+pub fn Conditions.enter_sea(edit self, dates: Span, height: Meters) {
+  claim every date: Date {
+    if dates.has(date) { @sea(date) == height } else { @sea(date) == (old self).sea(date) }
+  }
+
+  @seas.push(SeaEntry { dates, height })
+}
+
+pub fn Conditions.enter_performers(
+  edit self,
+  dates: Span,
+  performers: [Name],
+  are_available: Bool,
+) {
+  claim every performer: Name {
+    every date: Date {
+      if dates.has(date) and performers.has(performer) {
+        @is_available(performer, date) == are_available
+      } else {
+        @is_available(performer, date) == (old self).is_available(performer, date)
+      }
+    }
+  }
+
+  @performers.push(PerformerEntry { dates, performers, are_available })
+}
+
+// Why a show can't play.
+pub type Obstacle = missing(Name) | too_rough(sea: Meters, limit: Meters) | unknown_sea | retired
+
+pub fn Conditions.obstacle(self, show: Show, date: Date) -> Obstacle? {
+  claim (result is none) == (@has_performers(show, date) and @is_calm_enough(show, date))
+
+  if show.performers.first_where(performer => not @is_available(performer, date)) is some(absent) {
+    return :missing(absent)
+  }
+
+  limit = try show.max_sea
+  sea = @sea(date) else return :unknown_sea
+  if sea > limit { :too_rough(sea, limit) } else { none }
+}
+
+pub spec fn Conditions.has_performers(self, show: Show, date: Date) -> Bool {
+  every performer in show.performers { @is_available(performer, date) }
+}
+
+pub spec fn Conditions.is_calm_enough(self, show: Show, date: Date) -> Bool {
+  if show.max_sea is some(limit) { @sea(date) is some(sea) and sea <= limit } else { true }
+}
