@@ -4,8 +4,10 @@ import io
 import json
 import system
 import time { Date }
+import zone
 import ./commands/daily
 import ./commands/groups { BoardOptions, RejoinOptions, SplitOptions }
+import ./commands/record { PlayedOptions }
 import ./commands/shows { ShowOptions }
 import ./commands/wording { Refusal }
 import ./dates { Span }
@@ -39,6 +41,10 @@ type Command =
   | available(dates: Span, performers: Names)  // enter who can perform
   | unavailable(dates: Span, performers: Names)  // enter who can't perform after all
   | possible(date: Date)  // say which shows can play, and why the others can't
+  | played(date: Date, shows: Names, PlayedOptions)  // record what really played
+  | cancel(date: Date)  // record that an evening had, or will have, no show
+  | forget(date: Date)  // undo played or cancel
+  | seen(date: Date)  // say how many people would recognize each show and song
 
 fn run(command: Command, path: Path) -> Text {
   match command {
@@ -58,6 +64,13 @@ fn run(command: Command, path: Path) -> Text {
     :unavailable(dates, performers) =>
       update(path, (edit book) => daily.enter_performers(edit book, dates, performers, false))
     :possible(date) => daily.list_possible(load(path), date)
+    :played(date, show_names, options) => {
+      today = local_date()
+      update(path, (edit book) => record.played(edit book, date, show_names, options, today))
+    }
+    :cancel(date) => update(path, (edit book) => record.cancel(edit book, date))
+    :forget(date) => update(path, (edit book) => record.forget(edit book, date))
+    :seen(date) => record.list_seen(load(path), date)
   }
 }
 
@@ -65,12 +78,15 @@ fn report_error(exit_code: u8, message: Str) -> u8 {
   io.report(exit_code, "lounge: {system.unquoted_line(message)}")
 }
 
+fn local_date() -> Date { zone.local(system.time_zone()).to_local(Clock.now()).date }
+
 fn main() -> u8 {
   options = cli.read<Options>("lounge") catch e { return cli.report(e) }
   path: Path = if options.logbook is some(file) { file.path() } else { "lounge.json" }
   reply = run(options.command, path) catch failure {
     return match failure {
       Refusal(refusal) => report_error(1, refusal.message)
+      zone.UnknownZone(e) => report_error(2, "can't tell today's date: {e}")
       io.Error(e) => report_error(3, "can't use the logbook: {e}")
       json.Error(e) => report_error(3, "the logbook is damaged: {e}")
     }

@@ -16,6 +16,22 @@ fn expect_refusal(arguments: Str, message: Str) {
   expect read_file("lounge.json") == saved
 }
 
+// Two groups that overlap from the 3rd to the 7th, and three shows, two of which share a song.
+fn set_sail() {
+  lounge("show Broadway -s Memory -s Cabaret -p Ana -p Bo --max-sea 2.5")
+  lounge("show Piano -s Memory -s Imagine -p Ana")
+  lounge("show Magic -p Cy --max-sea 4")
+  lounge("board Miami --people 1200 --on 2025-03-01 --until 2025-03-08")
+  lounge("board Nassau --people 300 --on 2025-03-03 --until 2025-03-10")
+  lounge("available 2025-03-01..2025-03-10 Ana Bo Cy")
+  lounge("sea 2025-03-01..2025-03-10 1")
+}
+
+// Returns the "Seen" column: Broadway, Memory, Cabaret, Piano, Memory, Imagine and Magic.
+fn seen_counts(date: Str) -> Text {
+  lounge("seen {date}").lines()[2..].map(line => line.words().list()[1]).join(" ")
+}
+
 test "shows are added, replaced and retired" with scenarios {
   with_lounge(() => {
     lounge("show Broadway -s Memory -s Cabaret -p Ana -p Bo --max-sea 2.5")
@@ -91,6 +107,73 @@ test "a show needs all of its performers, and seas that are known to be within i
     }
 
     expect_refusal("unavailable 2025-03-01 Bo Anna", "no show has a performer called Anna")
+  })
+}
+
+test "a repeat counts those who were aboard for it and are still aboard, once each" with scenarios {
+  with_lounge(() => {
+    set_sail()
+    lounge("played 2025-03-02 Broadway")
+    lounge("played 2025-03-03 Piano")
+    expect lounge("seen 2025-03-07") == """
+      Aboard on 2025-03-07: 1,500
+      Show or song   Seen  By
+      Broadway      1,200  Miami
+        Memory      1,500  Miami, Nassau
+        Cabaret     1,200  Miami
+      Piano         1,500  Miami, Nassau
+        Memory      1,500  Miami, Nassau
+        Imagine     1,500  Miami, Nassau
+      Magic             0
+      """
+
+    // An evening's own show isn't an earlier one, and Miami has left by the evening of the 8th.
+    expect seen_counts("2025-03-02") == "0 0 0 0 0 0 0"
+    expect seen_counts("2025-03-08") == "0 300 0 300 300 300 0"
+  })
+}
+
+test "a canceled show is unseen, even if it was recorded as played" with scenarios {
+  with_lounge(() => {
+    set_sail()
+    lounge("played 2025-03-02 Broadway")
+    expect lounge("cancel 2025-03-02")
+      == "2025-03-02: canceled\nThis replaces: played Broadway (Memory, Cabaret)"
+    expect seen_counts("2025-03-04") == "0 0 0 0 0 0 0"
+    lounge("forget 2025-03-02")
+    expect_refusal("forget 2025-03-02", "nothing is recorded for 2025-03-02")
+  })
+}
+
+test "only the songs that really played are seen, whatever becomes of their show" with scenarios {
+  with_lounge(() => {
+    set_sail()
+    lounge("played 2025-03-02 broadway magic --skip memory --add imagine")
+    expect seen_counts("2025-03-04") == "1,200 0 1,200 0 0 1,200 1,200"
+    lounge("retire Magic")
+    lounge("show MAGIC -s Abracadabra")
+    expect seen_counts("2025-03-04") == "1,200 0 1,200 0 0 1,200 1,200 0"
+
+    expect_refusal("played 2025-03-03 Opera", "there's no show called Opera")
+    expect_refusal(
+      "played 2025-03-03 Piano --skip Cabaret",
+      "Cabaret isn't among the songs to skip",
+    )
+    expect_refusal("played 2027-03-02 Piano", "2027-03-02 hasn't come yet: today is 2027-03-01")
+    lounge("played 2027-03-01 Piano")
+  })
+}
+
+test "people who were ashore missed the show, even if that's entered afterward" with scenarios {
+  with_lounge(() => {
+    set_sail()
+    lounge("played 2025-03-01 Magic")
+    lounge("played 2025-03-02 Broadway")
+    lounge("split Miami Overland --people 40")
+    lounge("leave Overland 2025-03-02")
+    lounge("rejoin Overland --on 2025-03-04 --until 2025-03-08")
+    expect seen_counts("2025-03-03") == "1,160 1,160 1,160 0 1,160 0 1,160"
+    expect seen_counts("2025-03-04") == "1,160 1,160 1,160 0 1,160 0 1,200"
   })
 }
 
