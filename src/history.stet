@@ -1,6 +1,7 @@
 // What really happened in the lounge.
 import time { Date }
 import ./names { Name }
+import ./repertoire { Bill }
 
 // Something that a passenger can recognize.
 pub type Item = show(Name) | song(Name)
@@ -10,6 +11,12 @@ pub data Program { shows: List<Name>, songs: List<Name> }
 
 pub type Outcome = played(Program) | canceled
 pub type History = Map<Date, Outcome>
+
+pub fn Program.of(bill: Bill) -> Program { Program { shows: [bill.show], songs: bill.songs } }
+
+pub fn Program.items(self) -> List<Item> {
+  @shows.map(name => Item.show(name)) + @songs.map(name => Item.song(name))
+}
 
 pub fn Program.has(self, item: Item) -> Bool {
   match item {

@@ -18,6 +18,10 @@ pub Logbook is Json { is_saved = true }
 
 pub fn Logbook.new() -> Logbook { Logbook {} }
 
+pub fn Logbook.has_audience(self, date: Date) -> Bool {
+  @groups.any((_, group) => group.is_aboard(date))
+}
+
 pub fn Logbook.obstacle(self, name: Name, date: Date) -> Obstacle? {
   claim (result is none) == @can_play(name, date)
 

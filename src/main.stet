@@ -7,6 +7,7 @@ import time { Date }
 import zone
 import ./commands/daily
 import ./commands/groups { BoardOptions, RejoinOptions, SplitOptions }
+import ./commands/plans
 import ./commands/record { PlayedOptions }
 import ./commands/shows { ShowOptions }
 import ./commands/wording { Refusal }
@@ -45,6 +46,7 @@ type Command =
   | cancel(date: Date)  // record that an evening had, or will have, no show
   | forget(date: Date)  // undo played or cancel
   | seen(date: Date)  // say how many people would recognize each show and song
+  | plan(dates: Span)  // choose a show for each evening, and save nothing
 
 fn run(command: Command, path: Path) -> Text {
   match command {
@@ -71,6 +73,7 @@ fn run(command: Command, path: Path) -> Text {
     :cancel(date) => update(path, (edit book) => record.cancel(edit book, date))
     :forget(date) => update(path, (edit book) => record.forget(edit book, date))
     :seen(date) => record.list_seen(load(path), date)
+    :plan(dates) => plans.draft(load(path), dates)
   }
 }
 

@@ -177,6 +177,57 @@ test "people who were ashore missed the show, even if that's entered afterward" 
   })
 }
 
+test "a plan saves the piano for the storm, and counts who would know each item" with scenarios {
+  with_lounge(() => {
+    set_sail()
+    lounge("played 2025-03-01 Broadway --skip Cabaret")
+    lounge("cancel 2025-03-02")
+    lounge("sea 2025-03-04 5")
+    lounge("unavailable 2025-03-05..2025-03-10 Ana Cy")
+    expect lounge("plan 2025-02-28..2025-03-05") == """
+      Evening         Aboard  Status            Program     Seen  Expected
+      Fri 2025-02-28       0  nobody aboard
+      Sat 2025-03-01   1,200  played            Broadway       0         0
+                                                  Memory       0         0
+      Sun 2025-03-02   1,200  canceled
+      Mon 2025-03-03   1,500  draft             Magic          0         0
+      Tue 2025-03-04   1,500  draft             Piano          0         0
+                                                  Memory   1,200     1,200
+                                                  Imagine      0         0
+      Wed 2025-03-05   1,500  nothing can play
+      """
+
+    // The storm counts even when it's past the evenings that were asked for.
+    expect lounge("plan 2025-03-03").contains("Magic")
+  })
+}
+
+test "a fresh show isn't saved for evenings past the forecast" with scenarios {
+  with_lounge(() => {
+    lounge("show Broadway --max-sea 2")
+    lounge("show Piano")
+    lounge("board Miami --people 1200 --on 2025-03-01 --until 2025-03-08")
+    lounge("board Nassau --people 5 --on 2025-03-02 --until 2025-03-08")
+    lounge("played 2025-03-01 Broadway")
+    lounge("sea 2025-03-02 1")
+    expect lounge("plan 2025-03-02..2025-03-03") == """
+      Evening         Aboard  Status  Program  Seen  Expected
+      Sun 2025-03-02   1,205  draft   Piano       0         0
+      Mon 2025-03-03   1,205  draft   Piano       0     1,205
+      """
+  })
+}
+
+test "a long voyage has no repeat while a fresh show is left, up to the calendar's end"
+    with scenarios {
+  with_lounge(() => {
+    for number in 10..40 { lounge("show Act{number}") }
+    lounge("board World --people 900 --on 9999-12-01 --until 9999-12-31")
+    plan = lounge("plan 9999-12-01..9999-12-31")
+    for number in 10..40 { expect plan.count("Act{number}") == 1 }
+  })
+}
+
 test "a value that makes no sense is rejected before anything is saved" with scenarios {
   with_lounge(() => {
     for arguments in [

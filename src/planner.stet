@@ -1,0 +1,101 @@
+// Fills the coming evenings. The rules decide each evening's candidates, and the search picks one.
+import time { Date }
+import ./dates { Span }
+import ./history { History, Program }
+import ./logbook { Logbook }
+import ./repertoire { Bill }
+import ./search
+
+// The search looks this many days ahead, however few were asked for, so that it can save a show for
+// a storm. Only the first days of its answer are kept, since the last ones had no such view.
+const days_searched = 14
+const days_kept = 7
+
+pub data Night { date: Date, bill: Bill? }
+
+// `expected` is what the history will be if every evening goes ahead as planned.
+pub data Plan { nights: List<Night>, expected: History }
+
+// A chosen show has its performers, and seas within its limit.
+spec fn is_possible(book: Logbook, night: Night) -> Bool {
+  if night.bill is some(bill) { book.can_play(bill.show, night.date) } else { true }
+}
+
+// An evening that was played or canceled isn't planned again, and no other audience goes without a
+// show that could play.
+spec fn is_filled_if_open(book: Logbook, night: Night) -> Bool {
+  if book.history.has(night.date) { return night.bill is none }
+  night.bill is not none
+    or (every _, group in book.groups { not group.is_aboard(night.date) })
+    or (every name, _ in book.shows { not book.can_play(name, night.date) })
+}
+
+pub fn plan(book: Logbook, dates: Span) -> Plan {
+  claim result.nights.map(night => night.date) == dates.first.through(dates.last)
+  claim every night in result.nights { is_possible(book, night) }
+  claim every night in result.nights { is_filled_if_open(book, night) }
+
+  var nights = List<Night>(), expected = copy book.history, picks = Map<Date, Int>()
+  for date in dates.first.through(dates.last) {
+    bills = candidates(book, date)
+    if bills.is_empty() {
+      nights.push(Night { date, bill: none })
+      continue
+    }
+
+    if not picks.has(date) { picks = pick_from(date, book, expected) }
+    bill = bills[picks[date]]
+    nights.push(Night { date, bill })
+    expected[date] = :played(Program.of(bill))
+  }
+
+  Plan { nights, expected }
+}
+
+fn candidates(book: Logbook, date: Date) -> List<Bill> {
+  if book.history.has(date) or not book.has_audience(date) { return [] }
+  book.shows.filter_map((name, show) => if book.obstacle(name, date) is none {
+    Bill { show: name, songs: show.songs }
+  } else {
+    none
+  })
+}
+
+// Picks among the candidates of the first evening, which has to have some, and of a few after it.
+fn pick_from(first: Date, book: Logbook, expected: History) -> Map<Date, Int> {
+  ahead = evenings_ahead(first, book)
+  groups = book.groups.values().filter(group => ahead.any(evening => group.is_aboard(evening.date)))
+
+  var evenings = copy ahead
+  for date, outcome in expected {
+    :played(program) = outcome else continue
+    if date < first and groups.any(group => group.is_aboard(date)) {
+      evenings.push(search.Evening { date, options: [program] })
+    }
+  }
+
+  evenings.sort_by(evening => evening.date)
+  var picks = Map<Date, Int>()
+  for at, pick in search.choose(groups, evenings) {
+    date = evenings[at].date
+    if 0 <= time.days_between(first, date) < days_kept { picks[date] = pick }
+  }
+
+  picks
+}
+
+fn evenings_ahead(first: Date, book: Logbook) -> List<search.Evening> {
+  var evenings = List<search.Evening>()
+  for days in 0..days_searched {
+    date = first.plus_days(days) else break
+
+    // Unknown seas rule out as much as a storm would. Saving shows for them would put those shows
+    // off forever, since the forecast moves on each day.
+    if book.conditions.sea(date) is none and book.conditions.sea(first) is not none { continue }
+
+    options = candidates(book, date).map(bill => Program.of(bill))
+    if not options.is_empty() { evenings.push(search.Evening { date, options }) }
+  }
+
+  evenings
+}
