@@ -2,16 +2,27 @@
 import json { Json }
 import time { Date }
 import ./conditions { Conditions, Obstacle }
-import ./history { History, played_programs }
+import ./history { History, Program, played_programs }
 import ./names { Name, Speller }
 import ./passengers { Group }
-import ./repertoire { Show }
+import ./repertoire { Bill, Show }
 
 pub type Logbook {
   pub shows: Map<Name, Show> = Map(),
   pub groups: Map<Name, Group> = Map(),
   pub conditions: Conditions = Conditions(),
   pub history: History = Map(),
+
+  // What the passengers have been told. One that has become impossible stays here until its evening
+  // is printed again, so that it comes back if the forecast eases first.
+  pub readonly printed: Map<Date, Bill> = Map(),
+}
+
+// A printed evening changes only when it has become impossible.
+pub spec fn keeps_printed(was: Logbook, now: Logbook) -> Bool {
+  every date, bill in was.printed {
+    if was.can_play(bill.show, date) { now.printed.get(date) == bill }
+  }
 }
 
 pub Logbook is Json { is_saved = true }
@@ -35,15 +46,40 @@ pub spec fn Logbook.can_play(self, name: Name, date: Date) -> Bool {
     and @conditions.is_calm_enough(show, date)
 }
 
+// Returns the evening's printed show, unless that has become impossible.
+pub fn Logbook.standing_bill(self, date: Date) -> Bill? {
+  bill = try @printed.get(date)
+  if @obstacle(bill.show, date) is none { bill } else { none }
+}
+
+// Prints a show for the evening, or that it has none, unless its printed show still stands. Nothing
+// else changes `printed`.
+pub fn Logbook.print(edit self, date: Date, bill: Bill?) {
+  claim @printed.get(date) == ((old self).standing_bill(date) else bill)
+  claim keeps_printed(old self, self)
+
+  if @standing_bill(date) is not none { return }
+  if bill is some(chosen) { @printed[date] = chosen } else { @printed.swap_remove(date) }
+}
+
+// The printed evenings that haven't been recorded as played or canceled, in order.
+pub fn Logbook.pending_dates(self) -> List<Date> {
+  @printed.keys().filter(date => not @history.has(date)).sorted()
+}
+
+fn Logbook.played_and_printed(self) -> List<Program> {
+  played_programs(@history) + @printed.map((_, bill) => Program.of(bill))
+}
+
 pub fn Logbook.show_names(self) -> Speller {
-  Speller(@shows.keys() + played_programs(@history).flat_map(program => program.shows))
+  Speller(@shows.keys() + @played_and_printed().flat_map(program => program.shows))
 }
 
 pub fn Logbook.group_names(self) -> Speller { Speller(@groups.keys()) }
 
 pub fn Logbook.song_names(self) -> Speller {
-  played = played_programs(@history).flat_map(program => program.songs)
-  Speller(@shows.values().flat_map(show => show.songs) + played)
+  earlier = @played_and_printed().flat_map(program => program.songs)
+  Speller(@shows.values().flat_map(show => show.songs) + earlier)
 }
 
 pub fn Logbook.performer_names(self) -> Speller {

@@ -12,9 +12,10 @@ import ./commands/record { PlayedOptions }
 import ./commands/shows { ShowOptions }
 import ./commands/wording { Refusal }
 import ./dates { Span }
+import ./logbook { Logbook }
 import ./names { Name }
 import ./repertoire { Meters }
-import ./storage { load, update }
+import ./storage { load }
 
 // Chooses a cruise lounge's nightly shows, so that few passengers sit through a repeat.
 // A DATE is written as 2025-03-01. DATES is one of those, or a range such as
@@ -47,6 +48,7 @@ type Command =
   | forget(date: Date)  // undo played or cancel
   | seen(date: Date)  // say how many people would recognize each show and song
   | plan(dates: Span)  // choose a show for each evening, and save nothing
+  | print(dates: Span)  // choose as plan does, and hold those evenings from now on
 
 fn run(command: Command, path: Path) -> Text {
   match command {
@@ -74,7 +76,12 @@ fn run(command: Command, path: Path) -> Text {
     :forget(date) => update(path, (edit book) => record.forget(edit book, date))
     :seen(date) => record.list_seen(load(path), date)
     :plan(dates) => plans.draft(load(path), dates)
+    :print(dates) => update(path, (edit book) => plans.print(edit book, dates))
   }
+}
+
+fn update<E>(path: Path, command: pure fn(edit Logbook) -> Text fails E) -> Text {
+  storage.update(path, (edit book) => plans.with_warnings(edit book, command))
 }
 
 fn report_error(exit_code: u8, message: Str) -> u8 {

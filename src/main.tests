@@ -228,6 +228,80 @@ test "a long voyage has no repeat while a fresh show is left, up to the calendar
   })
 }
 
+test "a printed evening holds when it becomes a repeat, or its show gets new songs" with scenarios {
+  with_lounge(() => {
+    set_sail()
+    lounge("print 2025-03-03")
+    lounge("played 2025-03-02 Broadway")
+    lounge("show Broadway --replace -s Tomorrow -p Ana")
+    expect lounge("{each("plan", "print")} 2025-03-03") == """
+      Evening         Aboard  Status   Program     Seen  Expected
+      Mon 2025-03-03   1,500  printed  Broadway   1,200     1,200
+                                         Memory   1,200     1,200
+                                         Cabaret  1,200     1,200
+      """
+
+    expect lounge("played 2025-03-03 Broadway") == "2025-03-03: played Broadway (Memory, Cabaret)"
+  })
+}
+
+test "a printed evening that becomes impossible is reported at once, and replaced" with scenarios {
+  (entry, reason) = each(
+    ("sea 2025-03-03 3", "seas of 3 m are over its limit of 2.5 m"),
+    ("unavailable 2025-03-03 Bo", "Bo isn't available"),
+    ("show Broadway --replace -p Di", "Di isn't available"),
+    ("retire Broadway", "it's out of the repertoire"),
+  )
+
+  with_lounge(() => {
+    set_sail()
+    lounge("retire Piano")
+    lounge("print 2025-03-03..2025-03-04")
+    warning = "Broadway was printed for 2025-03-03, but can't play: {reason}."
+    expect lounge(entry).ends_with(warning)
+    expect lounge("print 2025-03-03..2025-03-04") == """
+      Evening         Aboard  Status   Program  Seen  Expected
+      Mon 2025-03-03   1,500  printed  Magic       0         0
+      Tue 2025-03-04   1,500  printed  Magic       0     1,500
+
+      {warning}
+      """
+
+    lounge("sea 2025-03-03 1")
+    expect not lounge("plan 2025-03-03").contains("Broadway")
+  })
+}
+
+test "a printed show comes back if the seas ease before its evening is printed again"
+    with scenarios {
+  with_lounge(() => {
+    set_sail()
+    printed = lounge("print 2025-03-03")
+    lounge("sea 2025-03-03 9")
+    expect lounge("plan 2025-03-03").contains("draft   Piano")
+    lounge("sea 2025-03-03 2.5")
+    expect lounge("plan 2025-03-03") == printed
+  })
+}
+
+test "a plan avoids the shows that are printed before it and after it" with scenarios {
+  with_lounge(() => {
+    for show in ["Comedy", "Magic", "Quiz"] { lounge("show {show}") }
+    lounge("board Miami --people 9 --on 2025-03-01 --until 2025-03-04")
+    expect lounge("print 2025-03-03").contains("Comedy")
+    expect lounge("print 2025-03-01").contains("Magic")
+    expect lounge("plan 2025-03-02") == """
+      Evening         Aboard  Status  Program  Seen  Expected
+      Sun 2025-03-02       9  draft   Quiz        0         0
+
+      Printed but not recorded, so counted only as expected: 2025-03-01.
+      """
+
+    lounge("cancel 2025-03-01")
+    expect lounge("plan 2025-03-02").ends_with("Magic       0         0")
+  })
+}
+
 test "a value that makes no sense is rejected before anything is saved" with scenarios {
   with_lounge(() => {
     for arguments in [

@@ -30,12 +30,21 @@ spec fn is_filled_if_open(book: Logbook, night: Night) -> Bool {
     or (every name, _ in book.shows { not book.can_play(name, night.date) })
 }
 
+// A printed evening keeps its show and its songs for as long as that show can play.
+spec fn follows_printed(book: Logbook, night: Night) -> Bool {
+  printed = book.printed.get(night.date) else return true
+  book.history.has(night.date)
+    or not book.can_play(printed.show, night.date)
+    or night.bill == printed
+}
+
 pub fn plan(book: Logbook, dates: Span) -> Plan {
   claim result.nights.map(night => night.date) == dates.first.through(dates.last)
   claim every night in result.nights { is_possible(book, night) }
   claim every night in result.nights { is_filled_if_open(book, night) }
+  claim every night in result.nights { follows_printed(book, night) }
 
-  var nights = List<Night>(), expected = copy book.history, picks = Map<Date, Int>()
+  var nights = List<Night>(), expected = with_printed_played(book), picks = Map<Date, Int>()
   for date in dates.first.through(dates.last) {
     bills = candidates(book, date)
     if bills.is_empty() {
@@ -52,8 +61,20 @@ pub fn plan(book: Logbook, dates: Span) -> Plan {
   Plan { nights, expected }
 }
 
+fn with_printed_played(book: Logbook) -> History {
+  var expected = copy book.history
+  for date in book.pending_dates() {
+    if book.standing_bill(date) is some(bill) { expected[date] = :played(Program.of(bill)) }
+  }
+
+  expected
+}
+
 fn candidates(book: Logbook, date: Date) -> List<Bill> {
-  if book.history.has(date) or not book.has_audience(date) { return [] }
+  if book.history.has(date) { return [] }
+  if book.standing_bill(date) is some(bill) { return [bill] }
+  if not book.has_audience(date) { return [] }
+
   book.shows.filter_map((name, show) => if book.obstacle(name, date) is none {
     Bill { show: name, songs: show.songs }
   } else {
@@ -63,7 +84,7 @@ fn candidates(book: Logbook, date: Date) -> List<Bill> {
 
 // Picks among the candidates of the first evening, which has to have some, and of a few after it.
 fn pick_from(first: Date, book: Logbook, expected: History) -> Map<Date, Int> {
-  ahead = evenings_ahead(first, book)
+  ahead = evenings_ahead(first, book, expected)
   groups = book.groups.values().filter(group => ahead.any(evening => group.is_aboard(evening.date)))
 
   var evenings = copy ahead
@@ -84,10 +105,14 @@ fn pick_from(first: Date, book: Logbook, expected: History) -> Map<Date, Int> {
   picks
 }
 
-fn evenings_ahead(first: Date, book: Logbook) -> List<search.Evening> {
+fn evenings_ahead(first: Date, book: Logbook, expected: History) -> List<search.Evening> {
   var evenings = List<search.Evening>()
   for days in 0..days_searched {
     date = first.plus_days(days) else break
+    if expected.get(date) is some(:played(program)) {
+      evenings.push(search.Evening { date, options: [program] })
+      continue
+    }
 
     // Unknown seas rule out as much as a storm would. Saving shows for them would put those shows
     // off forever, since the forecast moves on each day.

@@ -1,15 +1,65 @@
-// The commands that plan evenings.
+// The commands that plan evenings and print them.
 import time { Date }
 import unicode
 import zone
 import /src/dates { Span }
 import /src/exposure
 import /src/history { Item }
-import /src/logbook { Logbook }
+import /src/logbook { Logbook, keeps_printed }
 import /src/passengers { Group }
 import /src/planner { Night, Plan }
+import ./wording { explain }
 
-pub fn draft(book: Logbook, dates: Span) -> Text { report(book, planner.plan(book, dates)) }
+pub fn draft(book: Logbook, dates: Span) -> Text {
+  report(book, planner.plan(book, dates)) + footnotes(book, dates)
+}
+
+pub fn print(edit book: Logbook, dates: Span) -> Text {
+  claim keeps_printed(old book, book)
+
+  // Whatever is newly printed can play.
+  claim every date, bill in book.printed {
+    (old book).printed.get(date) == bill or book.can_play(bill.show, date)
+  }
+
+  plan = planner.plan(book, dates)
+  notes = footnotes(book, dates)  // These come first, to say why a printed show is being replaced.
+  for night in plan.nights {
+    if not book.history.has(night.date) { book.print(night.date, night.bill) }
+  }
+
+  report(book, plan) + notes
+}
+
+// Runs a command, and adds a warning to its reply for each printed evening that it makes
+// impossible.
+pub fn with_warnings<E>(
+  edit book: Logbook,
+  command: pure fn(edit Logbook) -> Text fails E,
+) -> Text {
+  known = Set.of(warnings(book))
+  reply = command(edit book)
+  reply + warnings(book).filter(warning => not known.has(warning)).join("")
+}
+
+fn warnings(book: Logbook) -> List<Text> {
+  book.pending_dates().filter_map(date => {
+    show = book.printed[date].show
+    "{show} was printed for {date}, but can't play: {explain(try book.obstacle(show, date))}.\n"
+  })
+}
+
+fn footnotes(book: Logbook, dates: Span) -> Text {
+  var notes = warnings(book)
+  assumed =
+    book.pending_dates().filter(date => date < dates.first and book.standing_bill(date) is not none)
+  if not assumed.is_empty() {
+    listed = assumed.map(date => "{date}").join(", ")
+    notes.push("Printed but not recorded, so counted only as expected: {listed}.\n")
+  }
+
+  if notes.is_empty() { "" } else { "\n{notes.join("")}" }
+}
 
 fn report(book: Logbook, plan: Plan) -> Text {
   groups = book.groups.values()
@@ -52,6 +102,7 @@ fn status(book: Logbook, night: Night) -> Text {
     return if outcome is :canceled { "canceled" } else { "played" }
   }
 
+  if book.standing_bill(night.date) is not none { return "printed" }
   if night.bill is not none { return "draft" }
   if book.has_audience(night.date) { "nothing can play" } else { "nobody aboard" }
 }

@@ -29,7 +29,7 @@ pub fn played(
 
   show_names = book.show_names().spell_all(typed)
   speller = book.song_names()
-  var songs = show_names.flat_map(name => book.shows[shows.find(book, name)].songs)
+  var songs = show_names.flat_map(name => billed_songs(book, name, date))
   for skipped in speller.spell_all(options.skipped) {
     if not songs.has(skipped) {
       fail Refusal { message: "{skipped} isn't among the songs to skip" }
@@ -40,6 +40,11 @@ pub fn played(
 
   program = Program { shows: show_names, songs: speller.spell_all(songs + options.added) }
   record(edit book, date, :played(program))
+}
+
+fn billed_songs(book: Logbook, show: Name, date: Date) -> List<Name> {
+  if book.printed.get(date) is some(bill) and bill.show == show { return bill.songs }
+  book.shows[shows.find(book, show)].songs
 }
 
 pub fn cancel(edit book: Logbook, date: Date) -> Text { record(edit book, date, :canceled) }
