@@ -1,5 +1,8 @@
 // These tests run the real main on a simulated machine.
-import server/scenarios { CommandResult, read_file, run_command, write_file }
+import server/scenarios {
+  CommandResult, check_all_or_nothing, check_concurrent, read_file, run_command, write_file,
+}
+import ./model { Model, Step }
 
 fn with_lounge(scene: fn()) { scenarios.run(main, autostart: false, scene) }
 
@@ -341,5 +344,36 @@ test "a damaged logbook is never overwritten" with scenarios {
     ran = run_command("show Magic")
     expect ran.exit_code == 3 and ran.stderr.starts_with("lounge: the logbook is damaged: ")
     expect read_file("lounge.json") == damaged
+  })
+}
+
+test "any week agrees with a model that follows each passenger" (steps: List<Step>) with scenarios {
+  with_lounge(() => {
+    var week = Model(arguments => lounge(arguments))
+    for step in steps { week.apply(step, arguments => lounge(arguments)) }
+    week.check_plan(arguments => lounge(arguments))
+  })
+}
+
+table Daily | arguments: Str {
+  board     | "board Tampa --people 70 --on 2025-03-02 --until 2025-03-09"
+  storm     | "sea 2025-03-09 5"
+  played    | "played 2025-03-03 Broadway"
+  print     | "print 2025-03-09"
+  plan      | "plan 2025-03-09"
+}
+
+test "two commands at once act as if one ran after the other" (first: Daily, second: Daily)
+    with scenarios {
+  with_lounge(() => {
+    set_sail()
+    check_concurrent(first.arguments, second.arguments)
+  })
+}
+
+test "whatever fails, the logbook is the old one or the new one" with scenarios {
+  with_lounge(() => {
+    set_sail()
+    check_all_or_nothing("print 2025-03-08..2025-03-09", reads: ["plan 2025-03-08..2025-03-09"])
   })
 }
