@@ -38,14 +38,22 @@ spec fn follows_printed(book: Logbook, night: Night) -> Bool {
     or night.bill == printed
 }
 
+// What really happened is never overridden, so a canceled show isn't expected either.
+spec fn keeps_history(book: Logbook, expected: History) -> Bool {
+  every date, outcome in book.history { expected.get(date) == outcome }
+}
+
 pub fn plan(book: Logbook, dates: Span) -> Plan {
   claim result.nights.map(night => night.date) == dates.first.through(dates.last)
   claim every night in result.nights { is_possible(book, night) }
   claim every night in result.nights { is_filled_if_open(book, night) }
   claim every night in result.nights { follows_printed(book, night) }
+  claim keeps_history(book, result.expected)
 
   var nights = List<Night>(), expected = with_printed_played(book), picks = Map<Date, Int>()
   for date in dates.first.through(dates.last) {
+    invariant keeps_history(book, expected)
+
     bills = candidates(book, date)
     if bills.is_empty() {
       nights.push(Night { date, bill: none })
@@ -62,6 +70,8 @@ pub fn plan(book: Logbook, dates: Span) -> Plan {
 }
 
 fn with_printed_played(book: Logbook) -> History {
+  claim keeps_history(book, result)
+
   var expected = copy book.history
   for date in book.pending_dates() {
     if book.standing_bill(date) is some(bill) { expected[date] = :played(Program.of(bill)) }
