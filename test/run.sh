@@ -1,6 +1,36 @@
 #!/bin/sh
-# Runs the built program, $PROGRAM, in an empty folder.
+# Runs README.md's example through the built program, $PROGRAM, in an empty folder.
 set -eu
 
-"$PROGRAM" show Piano > /dev/null
-test "$("$PROGRAM" shows)" = 'Piano (any sea)'
+lounge() { "$PROGRAM" "$@" > out; }
+
+lounge show "Broadway Nights" -s Memory -s Cabaret -p Ana -p Dancers --max-sea 2.5
+lounge show "Piano Bar" -s Memory -s Imagine -p Ana
+lounge show "Magic Hour" -p Cy --max-sea 4
+lounge board Miami --people 1200 --on 2025-03-01 --until 2025-03-05
+lounge board Nassau --people 800 --on 2025-03-02 --until 2025-03-06
+lounge available 2025-03-01..2025-03-05 Ana Cy Dancers
+lounge sea 2025-03-01..2025-03-05 1.5
+lounge played 2025-03-01 "Broadway Nights" --skip Cabaret
+lounge print 2025-03-02
+lounge plan 2025-03-02..2025-03-05
+diff - out <<'END'
+Evening         Aboard  Status   Program           Seen  Expected
+Sun 2025-03-02   2,000  printed  Magic Hour           0         0
+Mon 2025-03-03   2,000  draft    Piano Bar            0         0
+                                   Memory         1,200     1,200
+                                   Imagine            0         0
+Tue 2025-03-04   2,000  draft    Broadway Nights  1,200     1,200
+                                   Memory         1,200     2,000
+                                   Cabaret            0         0
+Wed 2025-03-05     800  draft    Magic Hour           0       800
+END
+
+lounge sea 2025-03-02 5
+diff - out <<'END'
+Seas on 2025-03-02: 5 m
+Magic Hour was printed for 2025-03-02, but can't play: seas of 5 m are over its limit of 4 m.
+END
+
+lounge print 2025-03-02
+grep -q 'printed  Piano Bar' out
