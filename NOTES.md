@@ -14,3 +14,18 @@
 6. Nothing that I entered is lost or half saved, even in a power cut or with two terminals open.
 
 ## Other rules
+- A group is aboard for the evening of the day that it boards, and not for that of the day that it leaves.
+- A group has 1 to 1,000,000 people, and a name that no earlier group has. To correct one, remove it and board it again, which loses nothing.
+- A plan has one show an evening, though several can be recorded as played.
+- Seas exactly at a show's limit are within it. Heights have at most two decimal places.
+- Names ignore case and the spaces around them, and keep their first spelling. Songs with one name are one song, in any show.
+- A performer who's in no show is refused, as a likely misspelling.
+- `played` refuses a date after today's on this computer. Nothing else reads the clock.
+- `played` takes the songs that were printed for that show and evening, or else the show's present ones. Changing or retiring the show later doesn't change the record.
+- A canceled evening stays dark until `forget` or `played`. To get another show instead, enter what stops the first.
+- An evening with nobody aboard gets no show, unless one is already printed.
+- A printed show that has become impossible comes back if it's possible again before its evening is reprinted.
+- An evening that was printed with no show isn't held, and can be filled later.
+- A printed evening is never taken as seen until it's recorded. Later plans list it as a reminder.
+- Of plans with equal repeats, the search prefers the one whose repeats come later, and then the one with longer gaps between them.
+- No show is held back from an evening whose seas are known for one whose seas aren't.
