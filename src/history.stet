@@ -19,6 +19,8 @@ pub fn Program.items(self) -> List<Item> {
 }
 
 pub fn Program.has(self, item: Item) -> Bool {
+  claim result == @items().has(item)
+
   match item {
     :show(name) => @shows.has(name)
     :song(name) => @songs.has(name)
