@@ -221,6 +221,24 @@ test "a fresh show isn't saved for evenings past the forecast" with scenarios {
   })
 }
 
+test "a fresh show isn't saved for unknown seas when the plan also starts in them" with scenarios {
+  with_lounge(() => {
+    lounge("show Broadway --max-sea 2")
+    lounge("show Piano")
+    lounge("board Early --people 3 --on 2025-02-28 --until 2025-03-01")
+    lounge("board Miami --people 1200 --on 2025-03-01 --until 2025-03-08")
+    lounge("board Nassau --people 5 --on 2025-03-02 --until 2025-03-08")
+    lounge("played 2025-03-01 Broadway")
+    lounge("sea 2025-03-02 1")
+
+    // The 28th is either the plan's first evening, or a gap in the forecast.
+    lounge("board Earlier --people 3 --on 2025-02-27 --until 2025-02-28")
+    lounge("sea 2025-02-27 1")
+    plan = lounge("plan {each("2025-02-28", "2025-02-27")}..2025-03-03")
+    expect plan.contains("2025-03-02   1,205  draft   Piano")
+  })
+}
+
 test "a long voyage has no repeat while a fresh show is left, up to the calendar's end"
     with scenarios {
   with_lounge(() => {

@@ -109,6 +109,10 @@ fn pick_from(first: Date, book: Logbook, expected: History) -> Map<Date, Int> {
   var picks = Map<Date, Int>()
   for at, pick in search.choose(groups, evenings) {
     date = evenings[at].date
+
+    // A search that starts in unknown seas may save a show for them, so an evening whose seas are
+    // known gets a search of its own.
+    if book.conditions.sea(first) is none and book.conditions.sea(date) is not none { continue }
     if 0 <= time.days_between(first, date) < days_kept { picks[date] = pick }
   }
 
