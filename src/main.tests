@@ -53,6 +53,8 @@ test "shows are added, replaced and retired" with scenarios {
     lounge("retire broadway")
     expect_refusal("retire Broadway", "there's no show called Broadway")
     expect lounge("shows") == "Piano (any sea)"
+    lounge("retire Piano")
+    expect lounge("shows") == "There are no shows."
   })
 }
 
@@ -66,6 +68,24 @@ test "part of a group can go ashore and come back" with scenarios {
       Miami     1,160  boards 2025-03-01, leaves 2025-03-08
       Overland     40  boards 2025-03-01, leaves 2025-03-03; boards 2025-03-05, leaves 2025-03-08
       """
+  })
+}
+
+test "a group can rejoin on the day that it leaves, and leave changes only its last stay"
+    with scenarios {
+  with_lounge(() => {
+    lounge("board Miami --people 9 --on 2025-03-01 --until 2025-03-03")
+    lounge("rejoin Miami --on 2025-03-03 --until 2025-03-08")
+    expect lounge("leave Miami 2025-03-05")
+      == "Miami  9  boards 2025-03-01, leaves 2025-03-03; boards 2025-03-03, leaves 2025-03-05"
+    expect_refusal(
+      "leave Miami 2025-03-02",
+      "Miami has to leave after it last boards, on 2025-03-03",
+    )
+    expect_refusal(
+      "rejoin Miami --on 2025-03-04 --until 2025-03-09",
+      "Miami can't rejoin before it leaves, on 2025-03-05",
+    )
   })
 }
 
@@ -87,6 +107,7 @@ test "a group can't be counted twice, or leave before it boards" with scenarios 
 
     lounge("remove-group miami")
     expect_refusal("leave Miami 2025-03-04", "there's no group called Miami")
+    expect lounge("groups") == "There are no groups."
   })
 }
 
@@ -133,6 +154,7 @@ test "a repeat counts those who were aboard for it and are still aboard, once ea
     // An evening's own show isn't an earlier one, and Miami has left by the evening of the 8th.
     expect seen_counts("2025-03-02") == "0 0 0 0 0 0 0"
     expect seen_counts("2025-03-08") == "0 300 0 300 300 300 0"
+    expect not lounge("seen 2025-03-08").contains("Miami")
   })
 }
 
@@ -164,6 +186,29 @@ test "only the songs that really played are seen, whatever becomes of their show
     )
     expect_refusal("played 2027-03-02 Piano", "2027-03-02 hasn't come yet: today is 2027-03-01")
     lounge("played 2027-03-01 Piano")
+  })
+}
+
+test "an evening of several shows records the songs of each, once" with scenarios {
+  with_lounge(() => {
+    set_sail()
+    expect lounge("played 2025-03-02 Magic Broadway Piano")
+      == "2025-03-02: played Magic, Broadway, Piano (Memory, Cabaret, Imagine)"
+    expect lounge("played 2025-03-03 Broadway Piano --skip Memory")
+      == "2025-03-03: played Broadway, Piano (Cabaret, Imagine)"
+  })
+}
+
+test "today is the date in this computer's time zone" with scenarios {
+  with_lounge(() => {
+    // It's just after 09:00 UTC on March 1st.
+    lounge("show Piano")
+    expect_refusal(
+      "TZ=HST10 played 2027-03-01 Piano",
+      "2027-03-01 hasn't come yet: today is 2027-02-28",
+    )
+    expect run_command("TZ=Nowhere played 2027-02-28 Piano").exit_code == 2
+    lounge("TZ=HST10 played 2027-02-28 Piano")
   })
 }
 
@@ -203,6 +248,31 @@ test "a plan saves the piano for the storm, and counts who would know each item"
     // The storm counts even when it's past the evenings that were asked for.
     expect lounge("plan 2025-03-03").contains("Magic")
   })
+}
+
+// Plans from March 1st for a group that's aboard for just one evening and a later storm, in which
+// only the piano can play. Returns whether the piano is saved for the storm.
+fn saves_piano(evening: Int, storm: Int) -> Bool {
+  lounge("show Piano")
+  lounge("show Broadway --max-sea 2")
+  lounge("sea {march(1)}..{march(31)} 1")
+  lounge("sea {march(storm)} 5")
+  lounge("board Early --people 1 --on {march(1)} --until {march(2)}")
+  lounge("board Miami --people 9 --on {march(evening)} --until {march(evening + 1)}")
+  lounge("rejoin Miami --on {march(storm)} --until {march(storm + 1)}")
+  plan = lounge("plan {march(1)}..{march(evening)}")
+  plan.lines().any(line => line.contains(march(evening)) and line.contains("Broadway"))
+}
+
+fn march(day: Int) -> Text { "2025-03-{day.zero_pad(2)}" }
+
+test "a plan's first evening is chosen with two weeks in view" with scenarios {
+  with_lounge(() => { expect saves_piano(1, storm: 14) })
+}
+
+test "every evening is chosen with the next week in view" with scenarios {
+  evening = each(1..=15)
+  with_lounge(() => { expect saves_piano(evening, storm: evening + 7) })
 }
 
 test "a fresh show isn't saved for evenings past the forecast" with scenarios {
@@ -301,6 +371,20 @@ test "a printed show comes back if the seas ease before its evening is printed a
     lounge("sea 2025-03-03 9")
     expect lounge("plan 2025-03-03").contains("draft   Piano")
     lounge("sea 2025-03-03 2.5")
+    expect lounge("plan 2025-03-03") == printed
+  })
+}
+
+test "printing over a recorded evening keeps its printed show, which comes back after forget"
+    with scenarios {
+  with_lounge(() => {
+    set_sail()
+    printed = lounge("print 2025-03-03")
+    lounge("sea 2025-03-03 9")
+    lounge(each("cancel 2025-03-03", "played 2025-03-03 Piano"))
+    lounge("print 2025-03-03")
+    lounge("forget 2025-03-03")
+    lounge("sea 2025-03-03 1")
     expect lounge("plan 2025-03-03") == printed
   })
 }
