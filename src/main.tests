@@ -449,12 +449,23 @@ test "a damaged logbook is never overwritten" with scenarios {
   })
 }
 
-test "any week agrees with a model that follows each passenger" (steps: List<Step>) with scenarios {
+fn check_against_model(steps: [Step]) {
   with_lounge(() => {
-    var week = Model(arguments => lounge(arguments))
-    for step in steps { week.apply(step, arguments => lounge(arguments)) }
-    week.check_plan(arguments => lounge(arguments))
+    var week = Model()
+    for step in steps { week.apply(step) }
+    week.check_week()
   })
+}
+
+test "any week agrees with a model that follows each passenger" (steps: List<Step>) with scenarios {
+  set_time_limit(120s)
+  check_against_model(steps)
+}
+
+// A generated list is often too short for one step to meet what several others left.
+test "any busy week agrees with the model" (steps: [Step; 40]) with scenarios {
+  set_time_limit(120s)
+  check_against_model(steps)
 }
 
 table Daily | arguments: Str {

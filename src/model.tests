@@ -1,8 +1,11 @@
 // A slow model of one week at sea, written from the spec. It follows each passenger by themselves,
 // and shares no code with the program, whose commands it types and whose output it reads.
+import time { Date }
+import server/scenarios { read_file, run_command }
 
 type Day = Int where 1 <= it <= 7
 type Few = Int where 1 <= it <= 4
+type Gap = Int where -1 <= it <= 2
 
 table Act | songs: Str | performers: Str | max_sea: Int? {
   revue   | "x y"      | "Ana Bo"        | 2
@@ -15,17 +18,30 @@ table Performer | text: Str {
   bo            | "Bo"
 }
 
+// A step picks its group by position among those that there are, so that it seldom misses.
 pub type Step =
   | board(on: Day, nights: Few, people: Few)
+  | split(group: Few, people: Few)
+  | leave(group: Few, Day)
+  | rejoin(group: Few, nights_ashore: Gap, nights: Few)
+  | remove(group: Few)
   | sea(Day, Few)
   | available(Day, Performer, Bool)
   | played(Day, Act)
   | cancel(Day)
   | print(Day)
 
-data Passenger { evenings: List<Int> }
+data Passenger { group: Text, evenings: List<Int> = [], last_boards: Int = 0, last_leaves: Int = 0 }
+
+fn Passenger.stay(edit self, boards: Int, leaves: Int) {
+  @evenings.retain(evening => evening < boards)
+  for evening in boards..leaves { @evenings.push(evening) }
+  @last_boards = boards
+  @last_leaves = leaves
+}
 
 pub type Model {
+  groups_named: Int = 0,
   passengers: List<Passenger> = [],
   seas: Map<Int, Int> = Map(),
   available: Set<(Int, Text)> = Set(),
@@ -34,54 +50,70 @@ pub type Model {
 }
 
 // Starts with enough entered that most evenings can have a show.
-pub fn Model.new(lounge: fn(Str) -> Text) -> Model {
+pub fn Model.new() -> Model {
   for act in Act.all {
     var command = "show {act.name}"
     for song in act.songs.words() { command.add(" -s {song}") }
     for performer in act.performers.words() { command.add(" -p {performer}") }
     if act.max_sea is some(limit) { command.add(" --max-sea {limit}") }
-    _ = lounge(command)
+    lounge(command)
   }
 
-  _ = lounge("sea {date(1)}..{date(5)} 1")
-  _ = lounge("available {date(1)}..{date(6)} Ana Bo")
+  lounge("sea {date(1)}..{date(5)} 1")
+  lounge("available {date(1)}..{date(6)} Ana Bo")
   var model = Model {}
   for day in 1..=5 { model.seas[day] = 1 }
   for day in 1..=6 { model.available.extend([(day, "Ana"), (day, "Bo")]) }
-  model.apply(:board(1, 4, 1), lounge)
+  model.apply(:board(1, 4, 3))
   model
 }
 
-fn date(day: Int) -> Text { "2025-03-{day.zero_pad(2)}" }
+fn date(day: Int) -> Text {
+  "{Date.parse("2025-02-28")?.plus_days(day) else panic("a voyage ends within the calendar")}"
+}
 
-pub fn Model.apply(edit self, step: Step, lounge: fn(Str) -> Text) {
+// Runs a command that has to succeed, and returns what it printed.
+fn lounge(command: Str) -> ignorable Text {
+  ran = run_command(command)
+  expect (ran.exit_code, ran.stderr) == (0, "")
+  ran.stdout
+}
+
+fn expect_refusal(command: Str) {
+  saved = read_file("lounge.json")
+  expect run_command(command).exit_code == 1
+  expect read_file("lounge.json") == saved
+}
+
+pub fn Model.apply(edit self, step: Step) {
   match step {
-    :board(on, nights, people) => {
-      _ = lounge(
-        "board g{@passengers.size} --people {people} --on {date(on)} --until {date(on + nights)}"
-      )
-      @passengers.grow_by(people, Passenger {
-        evenings: List.filled_by(nights, night => on + night),
-      })
+    :board(on, nights, people) => @board(on, on + nights, people)
+    :split(group, people) => @split(@member_of(group).group, people)
+    :leave(group, day) => @leave(@member_of(group), day)
+    :rejoin(group, nights_ashore, nights) => {
+      member = @member_of(group)
+      on = member.last_leaves + nights_ashore
+      @rejoin(member, on, on + nights)
     }
+    :remove(group) => @remove(@member_of(group).group)
     :sea(day, height) => {
-      _ = lounge("sea {date(day)} {height}")
+      lounge("sea {date(day)} {height}")
       @seas[day] = height
     }
     :available(day, performer, true) => {
-      _ = lounge("available {date(day)} {performer.text}")
+      lounge("available {date(day)} {performer.text}")
       @available.add((day, performer.text))
     }
     :available(day, performer, false) => {
-      _ = lounge("unavailable {date(day)} {performer.text}")
+      lounge("unavailable {date(day)} {performer.text}")
       @available.swap_remove((day, performer.text))
     }
     :played(day, act) => {
-      _ = lounge("played {date(day)} {act.name}")
+      lounge("played {date(day)} {act.name}")
       @performed[day] = items(act)
     }
     :cancel(day) => {
-      _ = lounge("cancel {date(day)}")
+      lounge("cancel {date(day)}")
       @performed[day] = []
     }
     :print(day) => {
@@ -91,7 +123,84 @@ pub fn Model.apply(edit self, step: Step, lounge: fn(Str) -> Text) {
   }
 }
 
-pub fn Model.check_plan(self, lounge: fn(Str) -> Text) {
+// Returns a passenger of a group, or of an unknown one if there are none.
+fn Model.member_of(self, position: Few) -> Passenger {
+  members = @passengers.group_by(passenger => copy passenger.group).values()
+  if members.is_empty() { return Passenger { group: "nobody", last_leaves: 2 } }
+  members[(position - 1) % members.size][0]
+}
+
+fn Model.size_of(self, group: Str) -> Int {
+  @passengers.count(passenger => passenger.group == group)
+}
+
+fn Model.new_group(edit self) -> Text {
+  @groups_named += 1
+  "g{@groups_named}"
+}
+
+fn Model.board(edit self, on: Int, until: Int, people: Few) {
+  var passenger = Passenger { group: @new_group() }
+  lounge("board {passenger.group} --people {people} --on {date(on)} --until {date(until)}")
+  passenger.stay(on, until)
+  @passengers.grow_by(people, passenger)
+}
+
+fn Model.split(edit self, group: Str, people: Few) {
+  part = @new_group()
+  command = "split {group.upper_ascii()} {part} --people {people}"
+  if people >= @size_of(group) { return expect_refusal(command) }
+  lounge(command)
+  for _ in 0..people {
+    edit moved = @passengers.first_where(passenger => passenger.group == group)
+      else panic("the group has more people than move")
+    moved.group = part
+  }
+}
+
+fn Model.leave(edit self, member: Passenger, day: Int) {
+  command = "leave {member.group.upper_ascii()} {date(day)}"
+  if @passengers.is_empty() or day <= member.last_boards { return expect_refusal(command) }
+  lounge(command)
+  for edit passenger in @passengers {
+    if passenger.group == member.group { passenger.stay(member.last_boards, day) }
+  }
+}
+
+fn Model.rejoin(edit self, member: Passenger, on: Int, until: Int) {
+  command = "rejoin {member.group.upper_ascii()} --on {date(on)} --until {date(until)}"
+  if @passengers.is_empty() or on < member.last_leaves { return expect_refusal(command) }
+  lounge(command)
+  for edit passenger in @passengers {
+    if passenger.group == member.group { passenger.stay(on, until) }
+  }
+}
+
+fn Model.remove(edit self, group: Str) {
+  command = "remove-group {group.upper_ascii()}"
+  if @passengers.is_empty() { return expect_refusal(command) }
+  lounge(command)
+  @passengers.retain(passenger => passenger.group != group)
+}
+
+pub fn Model.check_week(self) {
+  for day in 1..=8 { @check_seen(day) }
+  @check_plan()
+}
+
+fn Model.check_seen(self, day: Int) {
+  report = lounge("seen {date(day)}")
+  expect report.lines()[0] == "Aboard on {date(day)}: {@aboard(day)}"
+  rows = report.lines()[2..].map(line => line.words().map(word => "{word.trim_suffix(",")}"))
+  expect rows.map(cells => cells[0]) == Act.all.flat_map(act => items(act))
+  for cells in rows {
+    knowing = @knowing(cells[0], day)
+    expect cells[1] == "{knowing.size}"
+    expect cells[2..].sorted() == Set.of(knowing.map(passenger => passenger.group)).keys().sorted()
+  }
+}
+
+fn Model.check_plan(self) {
   plan = lounge("plan {date(1)}..{date(7)}")
   var as_planned = copy self
   for day in 1..=7 {
@@ -110,8 +219,14 @@ fn Model.can_play(self, act: Act, day: Int) -> Bool {
   act.performers.words().all(performer => @available.has((day, performer)))
 }
 
-fn Model.repeats(self, item: Str, day: Int) -> Int {
-  @passengers.count(
+fn Model.aboard(self, day: Int) -> Int {
+  @passengers.count(passenger => passenger.evenings.has(day))
+}
+
+fn Model.repeats(self, item: Str, day: Int) -> Int { @knowing(item, day).size }
+
+fn Model.knowing(self, item: Str, day: Int) -> List<Passenger> {
+  @passengers.filter(
     passenger => passenger.evenings.has(day)
       and passenger.evenings.any(
         earlier => earlier < day
@@ -137,8 +252,7 @@ fn Model.check_evening(self, day: Int, report: Str) -> Act? {
   }
 
   if listed.is_empty() {
-    has_audience = @passengers.any(passenger => passenger.evenings.has(day))
-    expect not (has_audience and Act.all.any(act => @can_play(act, day)))
+    expect not (@aboard(day) > 0 and Act.all.any(act => @can_play(act, day)))
     return none
   }
 
