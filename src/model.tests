@@ -13,6 +13,8 @@ table Act | songs: Str | performers: Str | max_sea: Int? {
   magic   | ""         | "Bo"            | 3
 }
 
+type Song = x | y | z | encore
+
 table Performer | text: Str {
   ana           | "Ana"
   bo            | "Bo"
@@ -27,9 +29,17 @@ pub type Step =
   | remove(group: Few)
   | sea(Day, Few)
   | available(Day, Performer, Bool)
-  | played(Day, Act)
+  | show(Act, songs_of: Act, needs_of: Act)
+  | retire(Act)
+  | played(Day, Act, second: Act?, skip: Song?, add: Song?)
   | cancel(Day)
+  | forget(Day)
   | print(Day)
+
+// A show that's replaced takes the songs of one act, and the performers and the limit of another.
+data Version { songs_of: Act, needs_of: Act }
+
+data Billing { act: Act, items: List<Text> }
 
 data Passenger { group: Text, evenings: List<Int> = [], last_boards: Int = 0, last_leaves: Int = 0 }
 
@@ -41,27 +51,21 @@ fn Passenger.stay(edit self, boards: Int, leaves: Int) {
 }
 
 pub type Model {
+  repertoire: Map<Act, Version> = Map(),
   groups_named: Int = 0,
   passengers: List<Passenger> = [],
   seas: Map<Int, Int> = Map(),
   available: Set<(Int, Text)> = Set(),
   performed: Map<Int, List<Text>> = Map(),  // A canceled evening has no items.
-  printed: Map<Int, Act> = Map(),
+  printed: Map<Int, Billing> = Map(),
 }
 
 // Starts with enough entered that most evenings can have a show.
 pub fn Model.new() -> Model {
-  for act in Act.all {
-    var command = "show {act.name}"
-    for song in act.songs.words() { command.add(" -s {song}") }
-    for performer in act.performers.words() { command.add(" -p {performer}") }
-    if act.max_sea is some(limit) { command.add(" --max-sea {limit}") }
-    lounge(command)
-  }
-
+  var model = Model {}
+  for act in Act.all { model.show(act, Version { songs_of: act, needs_of: act }) }
   lounge("sea {date(1)}..{date(5)} 1")
   lounge("available {date(1)}..{date(6)} Ana Bo")
-  var model = Model {}
   for day in 1..=5 { model.seas[day] = 1 }
   for day in 1..=6 { model.available.extend([(day, "Ana"), (day, "Bo")]) }
   model.apply(:board(1, 4, 3))
@@ -100,25 +104,30 @@ pub fn Model.apply(edit self, step: Step) {
       lounge("sea {date(day)} {height}")
       @seas[day] = height
     }
-    :available(day, performer, true) => {
-      lounge("available {date(day)} {performer.text}")
-      @available.add((day, performer.text))
+    :available(day, performer, is_available) => @enter_performer(day, performer.text, is_available)
+    :show(act, songs_of, needs_of) => @show(act, Version { songs_of, needs_of })
+    :retire(act) => if @repertoire.has(act) {
+      lounge("retire {act.name.upper_ascii()}")
+      @repertoire.retain((other, _) => other != act)
+    } else {
+      expect_refusal("retire {act.name}")
     }
-    :available(day, performer, false) => {
-      lounge("unavailable {date(day)} {performer.text}")
-      @available.swap_remove((day, performer.text))
-    }
-    :played(day, act) => {
-      lounge("played {date(day)} {act.name}")
-      @performed[day] = items(act)
-    }
+    :played(day, act, second, skip, add) =>
+      @play(day, if second is some(other) { [act, other] } else { [act] }, skip, add)
     :cancel(day) => {
       lounge("cancel {date(day)}")
       @performed[day] = []
     }
+    :forget(day) => if @performed.has(day) {
+      lounge("forget {date(day)}")
+      @performed.swap_remove(day)
+    } else {
+      expect_refusal("forget {date(day)}")
+    }
     :print(day) => {
       chosen = @check_evening(day, lounge("print {date(day)}"))
-      if chosen is some(act) { @printed[day] = act } else { @printed.swap_remove(day) }
+      if @performed.has(day) { return }
+      if chosen is some(printed) { @printed[day] = printed } else { @printed.swap_remove(day) }
     }
   }
 }
@@ -183,6 +192,59 @@ fn Model.remove(edit self, group: Str) {
   @passengers.retain(passenger => passenger.group != group)
 }
 
+fn Model.enter_performer(edit self, day: Int, performer: Str, is_available: Bool) {
+  verb = if is_available { "available" } else { "unavailable" }
+  command = "{verb} {date(day)} {performer.upper_ascii()}"
+  if not @repertoire.any((_, version) => version.needs_of.performers.words().has(performer)) {
+    return expect_refusal(command)
+  }
+
+  lounge(command)
+  if is_available {
+    @available.add((day, performer))
+  } else {
+    @available.swap_remove((day, performer))
+  }
+}
+
+fn Model.show(edit self, act: Act, version: Version) {
+  var command = "show {act.name}"
+  for song in version.songs_of.songs.words() { command.add(" -s {song}") }
+  for performer in version.needs_of.performers.words() { command.add(" -p {performer}") }
+  if version.needs_of.max_sea is some(limit) { command.add(" --max-sea {limit}") }
+  if @repertoire.has(act) {
+    expect_refusal(command)
+    command.add(" --replace")
+  }
+
+  lounge(command)
+  @repertoire[act] = version
+}
+
+fn Model.play(edit self, day: Int, acts: [Act], skip: Song?, add: Song?) {
+  var command = "played {date(day)} {acts.map(act => act.name.upper_ascii()).join(" ")}"
+  if skip is some(song) { command.add(" --skip {song.name.upper_ascii()}") }
+  if add is some(song) { command.add(" --add {song.name}") }
+
+  var shows = Set<Text>(), songs = Set<Text>()
+  for act in acts {
+    was_printed = @printed.get(day)?.act == act
+    if not was_printed and not @repertoire.has(act) { return expect_refusal(command) }
+    billed = if was_printed { copy @printed[day].items } else { @items(act) }
+    shows.add(billed[0])
+    songs.extend(billed[1..])
+  }
+
+  if skip is some(skipped) {
+    if not songs.has(skipped.name) { return expect_refusal(command) }
+    songs.retain(song => song != skipped.name)
+  }
+
+  if add is some(added) { songs.add(added.name) }
+  lounge(command)
+  @performed[day] = shows.keys() + songs.keys()
+}
+
 pub fn Model.check_week(self) {
   for day in 1..=8 { @check_seen(day) }
   @check_plan()
@@ -192,7 +254,7 @@ fn Model.check_seen(self, day: Int) {
   report = lounge("seen {date(day)}")
   expect report.lines()[0] == "Aboard on {date(day)}: {@aboard(day)}"
   rows = report.lines()[2..].map(line => line.words().map(word => "{word.trim_suffix(",")}"))
-  expect rows.map(cells => cells[0]) == Act.all.flat_map(act => items(act))
+  expect rows.map(cells => cells[0]) == @repertoire.keys().flat_map(act => @items(act))
   for cells in rows {
     knowing = @knowing(cells[0], day)
     expect cells[1] == "{knowing.size}"
@@ -205,18 +267,22 @@ fn Model.check_plan(self) {
   var as_planned = copy self
   for day in 1..=7 {
     for row in rows_of(day, plan) { expect row.expected == "{as_planned.repeats(row.item, day)}" }
-    if @check_evening(day, plan) is some(act) { as_planned.performed[day] = items(act) }
+    if @check_evening(day, plan) is some(chosen) { as_planned.performed[day] = chosen.items }
   }
 }
 
-fn items(act: Act) -> List<Text> { "{act.name} {act.songs}".words().map(word => "{word}") }
+// A show in the repertoire, and then its present songs.
+fn Model.items(self, act: Act) -> List<Text> {
+  "{act.name} {@repertoire[act].songs_of.songs}".words().map(word => "{word}")
+}
 
 fn Model.can_play(self, act: Act, day: Int) -> Bool {
-  if act.max_sea is some(limit) and not (@seas.get(day) is some(sea) and sea <= limit) {
+  needs = @repertoire.get(act)?.needs_of else return false
+  if needs.max_sea is some(limit) and not (@seas.get(day) is some(sea) and sea <= limit) {
     return false
   }
 
-  act.performers.words().all(performer => @available.has((day, performer)))
+  needs.performers.words().all(performer => @available.has((day, performer)))
 }
 
 fn Model.aboard(self, day: Int) -> Int {
@@ -237,7 +303,7 @@ fn Model.knowing(self, item: Str, day: Int) -> List<Passenger> {
 }
 
 // Checks one evening of a report, and returns the show that was chosen for it.
-fn Model.check_evening(self, day: Int, report: Str) -> Act? {
+fn Model.check_evening(self, day: Int, report: Str) -> Billing? {
   rows = rows_of(day, report)
   for row in rows { expect row.seen == "{@repeats(row.item, day)}" }
 
@@ -247,8 +313,9 @@ fn Model.check_evening(self, day: Int, report: Str) -> Act? {
     return none
   }
 
-  if @printed.get(day) is some(printed) and @can_play(printed, day) {
-    expect listed == items(printed)
+  if @printed.get(day) is some(printed) and @can_play(printed.act, day) {
+    expect listed == printed.items
+    return printed
   }
 
   if listed.is_empty() {
@@ -257,8 +324,8 @@ fn Model.check_evening(self, day: Int, report: Str) -> Act? {
   }
 
   chosen = Act.from_name(listed[0]) else panic("an evening starts with its show")
-  expect @can_play(chosen, day) and listed == items(chosen)
-  chosen
+  expect @aboard(day) > 0 and @can_play(chosen, day) and listed == @items(chosen)
+  Billing { act: chosen, items: listed }
 }
 
 data Row { item: Text, seen: Text, expected: Text }
