@@ -7,6 +7,10 @@ type Day = Int where 1 <= it <= 7
 type Few = Int where 1 <= it <= 4
 type Gap = Int where -1 <= it <= 2
 
+data Days { first: Day, count: Few }
+
+fn Days.list(self) -> List<Int> { List.filled_by(@count, at => @first + at) }
+
 table Act | songs: Str | performers: Str | max_sea: Int? {
   revue   | "x y"      | "Ana Bo"        | 2
   piano   | "y z"      | "Ana"           | none
@@ -27,14 +31,14 @@ pub type Step =
   | leave(group: Few, Day)
   | rejoin(group: Few, nights_ashore: Gap, nights: Few)
   | remove(group: Few)
-  | sea(Day, Few)
-  | available(Day, Performer, Bool)
+  | sea(Days, Few)
+  | available(Days, Performer, Bool)
   | show(Act, songs_of: Act, needs_of: Act)
   | retire(Act)
   | played(Day, Act, second: Act?, skip: Song?, add: Song?)
   | cancel(Day)
   | forget(Day)
-  | print(Day)
+  | print(Days)
 
 // A show that's replaced takes the songs of one act, and the performers and the limit of another.
 data Version { songs_of: Act, needs_of: Act }
@@ -58,6 +62,7 @@ pub type Model {
   available: Set<(Int, Text)> = Set(),
   performed: Map<Int, List<Text>> = Map(),  // A canceled evening has no items.
   printed: Map<Int, Billing> = Map(),
+  reply: Text = "",  // What the latest entry printed.
 }
 
 // Starts with enough entered that most evenings can have a show.
@@ -76,6 +81,8 @@ fn date(day: Int) -> Text {
   "{Date.parse("2025-02-28")?.plus_days(day) else panic("a voyage ends within the calendar")}"
 }
 
+fn dates(days: [Int]) -> Text { "{date(days[0])}..{date(days[days.size - 1])}" }
+
 // Runs a command that has to succeed, and returns what it printed.
 fn lounge(command: Str) -> ignorable Text {
   ran = run_command(command)
@@ -90,6 +97,8 @@ fn expect_refusal(command: Str) {
 }
 
 pub fn Model.apply(edit self, step: Step) {
+  were_impossible = @impossible_days()
+  @reply = ""
   match step {
     :board(on, nights, people) => @board(on, on + nights, people)
     :split(group, people) => @split(@member_of(group).group, people)
@@ -100,14 +109,15 @@ pub fn Model.apply(edit self, step: Step) {
       @rejoin(member, on, on + nights)
     }
     :remove(group) => @remove(@member_of(group).group)
-    :sea(day, height) => {
-      lounge("sea {date(day)} {height}")
-      @seas[day] = height
+    :sea(days, height) => {
+      @enter("sea {dates(days.list())} {height}")
+      for day in days.list() { @seas[day] = height }
     }
-    :available(day, performer, is_available) => @enter_performer(day, performer.text, is_available)
+    :available(days, performer, is_available) =>
+      @enter_performer(days.list(), performer.text, is_available)
     :show(act, songs_of, needs_of) => @show(act, Version { songs_of, needs_of })
     :retire(act) => if @repertoire.has(act) {
-      lounge("retire {act.name.upper_ascii()}")
+      @enter("retire {act.name.upper_ascii()}")
       @repertoire.retain((other, _) => other != act)
     } else {
       expect_refusal("retire {act.name}")
@@ -115,21 +125,29 @@ pub fn Model.apply(edit self, step: Step) {
     :played(day, act, second, skip, add) =>
       @play(day, if second is some(other) { [act, other] } else { [act] }, skip, add)
     :cancel(day) => {
-      lounge("cancel {date(day)}")
+      @enter("cancel {date(day)}")
       @performed[day] = []
     }
     :forget(day) => if @performed.has(day) {
-      lounge("forget {date(day)}")
+      @enter("forget {date(day)}")
       @performed.swap_remove(day)
     } else {
       expect_refusal("forget {date(day)}")
     }
-    :print(day) => {
-      chosen = @check_evening(day, lounge("print {date(day)}"))
-      if @performed.has(day) { return }
-      if chosen is some(printed) { @printed[day] = printed } else { @printed.swap_remove(day) }
-    }
+    :print(days) => @print(days.list())
   }
+
+  // The director is told at once of each printed evening that the step has made impossible.
+  for day in @impossible_days() {
+    warning = "{@printed[day].act.name} was printed for {date(day)}, but can't play"
+    expect were_impossible.has(day) or @reply.contains(warning)
+  }
+}
+
+fn Model.enter(edit self, command: Str) { @reply = lounge(command) }
+
+fn Model.impossible_days(self) -> List<Int> {
+  @printed.keys().filter(day => not @performed.has(day) and @standing(day) is none)
 }
 
 // Returns a passenger of a group, or of an unknown one if there are none.
@@ -150,7 +168,7 @@ fn Model.new_group(edit self) -> Text {
 
 fn Model.board(edit self, on: Int, until: Int, people: Few) {
   var passenger = Passenger { group: @new_group() }
-  lounge("board {passenger.group} --people {people} --on {date(on)} --until {date(until)}")
+  @enter("board {passenger.group} --people {people} --on {date(on)} --until {date(until)}")
   passenger.stay(on, until)
   @passengers.grow_by(people, passenger)
 }
@@ -159,7 +177,7 @@ fn Model.split(edit self, group: Str, people: Few) {
   part = @new_group()
   command = "split {group.upper_ascii()} {part} --people {people}"
   if people >= @size_of(group) { return expect_refusal(command) }
-  lounge(command)
+  @enter(command)
   for _ in 0..people {
     edit moved = @passengers.first_where(passenger => passenger.group == group)
       else panic("the group has more people than move")
@@ -170,7 +188,7 @@ fn Model.split(edit self, group: Str, people: Few) {
 fn Model.leave(edit self, member: Passenger, day: Int) {
   command = "leave {member.group.upper_ascii()} {date(day)}"
   if @passengers.is_empty() or day <= member.last_boards { return expect_refusal(command) }
-  lounge(command)
+  @enter(command)
   for edit passenger in @passengers {
     if passenger.group == member.group { passenger.stay(member.last_boards, day) }
   }
@@ -179,7 +197,7 @@ fn Model.leave(edit self, member: Passenger, day: Int) {
 fn Model.rejoin(edit self, member: Passenger, on: Int, until: Int) {
   command = "rejoin {member.group.upper_ascii()} --on {date(on)} --until {date(until)}"
   if @passengers.is_empty() or on < member.last_leaves { return expect_refusal(command) }
-  lounge(command)
+  @enter(command)
   for edit passenger in @passengers {
     if passenger.group == member.group { passenger.stay(on, until) }
   }
@@ -188,22 +206,21 @@ fn Model.rejoin(edit self, member: Passenger, on: Int, until: Int) {
 fn Model.remove(edit self, group: Str) {
   command = "remove-group {group.upper_ascii()}"
   if @passengers.is_empty() { return expect_refusal(command) }
-  lounge(command)
+  @enter(command)
   @passengers.retain(passenger => passenger.group != group)
 }
 
-fn Model.enter_performer(edit self, day: Int, performer: Str, is_available: Bool) {
+fn Model.enter_performer(edit self, days: [Int], performer: Str, is_available: Bool) {
   verb = if is_available { "available" } else { "unavailable" }
-  command = "{verb} {date(day)} {performer.upper_ascii()}"
+  command = "{verb} {dates(days)} {performer.upper_ascii()}"
   if not @repertoire.any((_, version) => version.needs_of.performers.words().has(performer)) {
     return expect_refusal(command)
   }
 
-  lounge(command)
-  if is_available {
-    @available.add((day, performer))
-  } else {
+  @enter(command)
+  for day in days {
     @available.swap_remove((day, performer))
+    if is_available { @available.add((day, performer)) }
   }
 }
 
@@ -217,7 +234,7 @@ fn Model.show(edit self, act: Act, version: Version) {
     command.add(" --replace")
   }
 
-  lounge(command)
+  @enter(command)
   @repertoire[act] = version
 }
 
@@ -241,13 +258,28 @@ fn Model.play(edit self, day: Int, acts: [Act], skip: Song?, add: Song?) {
   }
 
   if add is some(added) { songs.add(added.name) }
-  lounge(command)
+  @enter(command)
   @performed[day] = shows.keys() + songs.keys()
+}
+
+fn Model.print(edit self, days: [Int]) {
+  drafted = @check_plan(days)
+  report = lounge("print {dates(days)}")
+  for day in days {
+    if @performed.has(day) { continue }
+    if drafted.get(day) is some(billing) {
+      @printed[day] = billing
+    } else {
+      @printed.swap_remove(day)
+    }
+  }
+
+  expect @check_report(days, report) == drafted
 }
 
 pub fn Model.check_week(self) {
   for day in 1..=8 { @check_seen(day) }
-  @check_plan()
+  _ = @check_plan(List.filled_by(10, at => 1 + at))
 }
 
 fn Model.check_seen(self, day: Int) {
@@ -262,13 +294,53 @@ fn Model.check_seen(self, day: Int) {
   }
 }
 
-fn Model.check_plan(self) {
-  plan = lounge("plan {date(1)}..{date(7)}")
-  var as_planned = copy self
-  for day in 1..=7 {
-    for row in rows_of(day, plan) { expect row.expected == "{as_planned.repeats(row.item, day)}" }
-    if @check_evening(day, plan) is some(chosen) { as_planned.performed[day] = chosen.items }
+fn Model.check_plan(self, days: [Int]) -> Map<Int, Billing> {
+  saved = read_file("lounge.json")
+  report = lounge("plan {dates(days)}")
+  expect read_file("lounge.json") == saved
+  @check_report(days, report)
+}
+
+// Checks the report of a plan or a print, and returns the shows that it chose.
+fn Model.check_report(self, days: [Int], report: Str) -> Map<Int, Billing> {
+  evenings = read_report(report)
+  expect evenings.map(evening => evening.date) == days.map(day => date(day))
+
+  var as_planned = copy self, chosen = Map<Int, Billing>()
+  for day, _ in @printed {
+    if @standing(day) is some(billing) { as_planned.performed[day] = billing.items }
   }
+
+  for at, day in days {
+    evening = evenings[at]
+    expect evening.aboard == "{@aboard(day)}" and evening.status == @status(day)
+    for row in evening.rows {
+      expect row.seen == "{@repeats(row.item, day)}"
+      expect row.expected == "{as_planned.repeats(row.item, day)}"
+    }
+
+    billing = @check_choice(day, evening.rows.map(row => row.item)) else continue
+    as_planned.performed[day] = billing.items
+    chosen[day] = billing
+  }
+
+  chosen
+}
+
+// Returns the printed show that an evening has to keep.
+fn Model.standing(self, day: Int) -> Billing? {
+  billing = try @printed.get(day)
+  if @can_play(billing.act, day) and not @performed.has(day) { billing } else { none }
+}
+
+fn Model.status(self, day: Int) -> Str {
+  if @performed.get(day) is some(items) {
+    return if items.is_empty() { "canceled" } else { "played" }
+  }
+
+  if @standing(day) is not none { return "printed" }
+  if @aboard(day) == 0 { return "nobody aboard" }
+  if Act.all.any(act => @can_play(act, day)) { "draft" } else { "nothing can play" }
 }
 
 // A show in the repertoire, and then its present songs.
@@ -302,43 +374,47 @@ fn Model.knowing(self, item: Str, day: Int) -> List<Passenger> {
   )
 }
 
-// Checks one evening of a report, and returns the show that was chosen for it.
-fn Model.check_evening(self, day: Int, report: Str) -> Billing? {
-  rows = rows_of(day, report)
-  for row in rows { expect row.seen == "{@repeats(row.item, day)}" }
-
-  listed = rows.map(row => row.item)
-  if @performed.get(day) is some(performed) {
-    expect listed == performed
-    return none
-  }
-
-  if @printed.get(day) is some(printed) and @can_play(printed.act, day) {
+// Checks the items that are listed for an evening, and returns the show that was chosen for it.
+fn Model.check_choice(self, day: Int, listed: [Text]) -> Billing? {
+  if @standing(day) is some(printed) {
     expect listed == printed.items
     return printed
   }
 
-  if listed.is_empty() {
-    expect not (@aboard(day) > 0 and Act.all.any(act => @can_play(act, day)))
+  if @status(day) != "draft" {
+    expect listed == (@performed.get(day) else [])
     return none
   }
 
   chosen = Act.from_name(listed[0]) else panic("an evening starts with its show")
-  expect @aboard(day) > 0 and @can_play(chosen, day) and listed == @items(chosen)
+  expect @can_play(chosen, day) and listed == @items(chosen)
   Billing { act: chosen, items: listed }
 }
 
 data Row { item: Text, seen: Text, expected: Text }
+data Evening { date: Text, aboard: Text, status: Text, rows: List<Row> = [] }
 
-fn rows_of(day: Int, report: Str) -> List<Row> {
+fn read_report(report: Str) -> List<Evening> {
   column = report.find_bytes("Program") else panic("a report has a heading")
-  var rows = List<Row>(), is_this_evening = false
-  for line in report.cut_text("\n\n").0.lines() {
-    if not line.starts_with(" ") { is_this_evening = line.contains(date(day)) }
-    if not is_this_evening or line.size <= column { continue }
+  var evenings = List<Evening>()
+  for line in report.cut_text("\n\n").0.lines()[1..] {
+    heading = line.first_bytes(column).words().list()
+    if not heading.is_empty() {
+      evenings.push(Evening {
+        date: heading[1],
+        aboard: heading[2],
+        status: heading[3..].join(" "),
+      })
+    }
+
+    if line.size <= column { continue }
     cells = line[column..].words().list()
-    rows.push(Row { item: cells[0], seen: cells[1], expected: cells[2] })
+    evenings[evenings.size - 1].rows.push(Row {
+      item: cells[0],
+      seen: cells[1],
+      expected: cells[2],
+    })
   }
 
-  rows
+  evenings
 }
