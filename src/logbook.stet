@@ -25,6 +25,10 @@ pub spec fn keeps_printed(was: Logbook, now: Logbook) -> Bool {
   }
 }
 
+pub spec fn only_groups_differ(was: Logbook, now: Logbook) -> Bool {
+  identical(now, Logbook { ..was, groups: now.groups })
+}
+
 pub Logbook is Json { is_saved = true }
 
 pub fn Logbook.new() -> Logbook { Logbook {} }

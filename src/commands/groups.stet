@@ -2,7 +2,7 @@
 import cli
 import time { Date }
 import unicode
-import /src/logbook { Logbook }
+import /src/logbook { Logbook, only_groups_differ }
 import /src/names { Name }
 import /src/passengers { Group, People, Stay }
 import ./wording { Refusal }
@@ -28,7 +28,27 @@ pub data SplitOptions {
 
 pub SplitOptions is cli.Cli
 
+spec fn latest(group: Group) -> Stay { group.stays[group.stays.size - 1] }
+
+// Nothing in the logbook has changed but these groups.
+spec fn changes_only(was: Logbook, now: Logbook, changed: [Name]) -> Bool {
+  only_groups_differ(was, now) and every name: Name {
+    changed.has(name) or now.groups.get(name) == was.groups.get(name)
+  }
+}
+
 pub fn board(edit book: Logbook, typed: Name, options: BoardOptions) -> Text {
+  spec named = (old book).group_names().spell(typed)
+  claim fails == (old book).groups.has(named)
+  claim changes_only(old book, book, [named])
+  claim if succeeds {
+    book.groups.get(named) is some(group)
+      and group.people == options.people
+      and every evening: Date {
+        group.is_aboard(evening) == (options.on <= evening < options.until)
+      }
+  }
+
   name = unused_name(book, typed)
   stay = Stay { boards: options.on, leaves: options.until }
   book.groups[name] = Group { people: options.people, stays: [stay] }
@@ -36,6 +56,19 @@ pub fn board(edit book: Logbook, typed: Name, options: BoardOptions) -> Text {
 }
 
 pub fn leave(edit book: Logbook, typed: Name, date: Date) -> Text {
+  spec named = (old book).group_names().spell(typed)
+  claim succeeds == ((old book).groups.get(named) is some(was) and latest(was).boards < date)
+  claim changes_only(old book, book, [named])
+
+  // The last stay ends on this date, and the earlier ones are as they were.
+  claim if succeeds {
+    (old book).groups.get(named) is some(was)
+      and book.groups.get(named) is some(now)
+      and now.people == was.people
+      and now.stays
+        == was.stays[..was.stays.size - 1] + [Stay { boards: latest(was).boards, leaves: date }]
+  }
+
   name = find(book, typed)
   edit stay = book.groups[name].last_stay()
   if date <= stay.boards {
@@ -47,6 +80,16 @@ pub fn leave(edit book: Logbook, typed: Name, date: Date) -> Text {
 }
 
 pub fn rejoin(edit book: Logbook, typed: Name, options: RejoinOptions) -> Text {
+  spec named = (old book).group_names().spell(typed)
+  claim succeeds == ((old book).groups.get(named) is some(was) and latest(was).leaves <= options.on)
+  claim changes_only(old book, book, [named])
+  claim if succeeds {
+    (old book).groups.get(named) is some(was)
+      and book.groups.get(named) is some(now)
+      and now.people == was.people
+      and now.stays == was.stays + [Stay { boards: options.on, leaves: options.until }]
+  }
+
   name = find(book, typed)
   leaves = book.groups[name].last_stay().leaves
   if options.on < leaves {
@@ -58,6 +101,25 @@ pub fn rejoin(edit book: Logbook, typed: Name, options: RejoinOptions) -> Text {
 }
 
 pub fn split(edit book: Logbook, typed: Name, typed_part: Name, options: SplitOptions) -> Text {
+  spec named = (old book).group_names().spell(typed)
+  spec part_named = (old book).group_names().spell(typed_part)
+  claim succeeds
+    == ((old book).groups.get(named) is some(was)
+      and options.people < was.people
+      and not (old book).groups.has(part_named))
+  claim changes_only(old book, book, [named, part_named])
+
+  // Nobody is lost or counted twice, and both parts have been aboard for the same evenings.
+  claim if succeeds {
+    (old book).groups.get(named) is some(was)
+      and book.groups.get(named) is some(rest)
+      and book.groups.get(part_named) is some(moved)
+      and moved.people == options.people
+      and moved.people + rest.people == was.people
+      and moved.stays == was.stays
+      and rest.stays == was.stays
+  }
+
   name = find(book, typed)
   part_name = unused_name(book, typed_part)
   edit group = book.groups[name]
@@ -71,6 +133,10 @@ pub fn split(edit book: Logbook, typed: Name, typed_part: Name, options: SplitOp
 }
 
 pub fn remove(edit book: Logbook, typed: Name) -> Text {
+  spec named = (old book).group_names().spell(typed)
+  claim succeeds == (old book).groups.has(named)
+  claim changes_only(old book, book, [named]) and not book.groups.has(named)
+
   name = find(book, typed)
   book.groups.retain((other, _) => other != name)
   "{name} is removed, as if it had never boarded.\n"
