@@ -29,6 +29,10 @@ pub spec fn only_groups_differ(was: Logbook, now: Logbook) -> Bool {
   identical(now, Logbook { ..was, groups: now.groups })
 }
 
+pub spec fn only_history_differs(was: Logbook, now: Logbook) -> Bool {
+  identical(now, Logbook { ..was, history: now.history })
+}
+
 pub Logbook is Json { is_saved = true }
 
 pub fn Logbook.new() -> Logbook { Logbook {} }

@@ -21,8 +21,27 @@ pub fn Speller.spell(self, typed: Name) -> Name {
 
 // A name that's typed twice is kept once.
 pub fn Speller.spell_all(self, typed: [Name]) -> List<Name> {
+  // No name is made up, and one is left out only for another way of typing it.
+  claim every kept in result {
+    any name in typed { kept == @spell(name) }
+  }
+
+  claim every name in typed {
+    any alike in typed {
+      unicode.name_key(alike) == unicode.name_key(name) and result.has(@spell(alike))
+    }
+  }
+
   var keys = Set<Text>(), spelled = List<Name>()
-  for name in typed {
+  for at, name in typed {
+    invariant every key in keys {
+      any alike in typed {
+        unicode.name_key(alike) == key and spelled.has(@spell(alike))
+      }
+    }
+
+    invariant every done in typed[..at] { keys.has(unicode.name_key(done)) }
+
     if keys.add(unicode.name_key(name)) { spelled.push(@spell(name)) }
   }
 

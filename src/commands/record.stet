@@ -4,7 +4,7 @@ import time { Date }
 import unicode
 import /src/exposure
 import /src/history { Item, Outcome, Program }
-import /src/logbook { Logbook }
+import /src/logbook { Logbook, only_history_differs }
 import /src/names { Name }
 import ./shows
 import ./wording { Refusal }
@@ -16,6 +16,27 @@ pub data PlayedOptions {
 
 pub PlayedOptions is cli.Cli { skipped as "--skip SONG", added as "--add SONG" }
 
+// Nothing in the logbook has changed but this evening's record.
+spec fn changes_only(was: Logbook, now: Logbook, date: Date) -> Bool {
+  only_history_differs(was, now) and every other: Date {
+    other == date or now.history.get(other) == was.history.get(other)
+  }
+}
+
+// The songs that were printed for this show and evening, or else the show's present ones.
+spec fn announced(book: Logbook, show: Name, date: Date) -> [Name] {
+  if book.printed.get(date) is some(bill) and bill.show == show { return bill.songs }
+  if book.shows.get(show) is some(present) { present.songs } else { [] }
+}
+
+// Each show was printed for this evening or is in the repertoire, and each song is in one of them.
+spec fn are_known(book: Logbook, date: Date, show_names: [Name], songs: [Name]) -> Bool {
+  (every show in show_names { book.printed.get(date)?.show == show or book.shows.has(show) })
+    and every song in songs {
+      any show in show_names { announced(book, show, date).has(song) }
+    }
+}
+
 pub fn played(
   edit book: Logbook,
   date: Date,
@@ -23,33 +44,77 @@ pub fn played(
   options: PlayedOptions,
   today: Date,
 ) -> Text {
+  spec named = (old book).show_names().spell_all(typed)
+  spec song_names = (old book).song_names()
+  spec left_out = song_names.spell_all(options.skipped)
+  claim succeeds == (date <= today and are_known(old book, date, named, left_out))
+  claim changes_only(old book, book, date)
+  claim if succeeds {
+    book.history.get(date) is some(:played(recorded))
+      and recorded.shows == named
+      and recorded.songs
+        == song_names.spell_all(songs_sung(old book, date, named, left_out, options.added))
+  }
+
   if date > today {
     fail Refusal { message: "{date} hasn't come yet: today is {today}" }
   }
 
   show_names = book.show_names().spell_all(typed)
   speller = book.song_names()
-  var songs = show_names.flat_map(name => billed_songs(book, name, date))
-  for skipped in speller.spell_all(options.skipped) {
-    if not songs.has(skipped) {
-      fail Refusal { message: "{skipped} isn't among the songs to skip" }
-    }
+  songs = songs_sung(book, date, show_names, speller.spell_all(options.skipped), options.added)
+  record(edit book, date, :played(Program { shows: show_names, songs: speller.spell_all(songs) }))
+}
 
-    songs.retain(song => song != skipped)
+fn songs_sung(
+  book: Logbook,
+  date: Date,
+  show_names: [Name],
+  skipped: [Name],
+  added: [Name],
+) -> List<Name> {
+  claim succeeds == are_known(book, date, show_names, skipped)
+  claim if succeeds {
+    every song: Name {
+      result.has(song)
+        == (added.has(song)
+          or (not skipped.has(song)
+            and any show in show_names { announced(book, show, date).has(song) }))
+    }
   }
 
-  program = Program { shows: show_names, songs: speller.spell_all(songs + options.added) }
-  record(edit book, date, :played(program))
+  var billed = List<Name>()
+  for at, show in show_names {
+    invariant every song: Name {
+      billed.has(song) == any done in show_names[..at] { announced(book, done, date).has(song) }
+    }
+
+    billed += billed_songs(book, show, date)
+  }
+
+  if skipped.first_where(song => not billed.has(song)) is some(unknown) {
+    fail Refusal { message: "{unknown} isn't among the songs to skip" }
+  }
+
+  billed.filter(song => not skipped.has(song)) + added
 }
 
 fn billed_songs(book: Logbook, show: Name, date: Date) -> List<Name> {
   if book.printed.get(date) is some(bill) and bill.show == show { return bill.songs }
-  book.shows[shows.find(book, show)].songs
+  present = book.shows.get(show) else fail shows.unknown(show)
+  present.songs
 }
 
-pub fn cancel(edit book: Logbook, date: Date) -> Text { record(edit book, date, :canceled) }
+pub fn cancel(edit book: Logbook, date: Date) -> Text {
+  claim book.history.get(date) is some(:canceled) and changes_only(old book, book, date)
+
+  record(edit book, date, :canceled)
+}
 
 pub fn forget(edit book: Logbook, date: Date) -> Text {
+  claim succeeds == (old book).history.has(date)
+  claim not book.history.has(date) and changes_only(old book, book, date)
+
   outcome = book.history.swap_remove(date)
     else fail Refusal { message: "nothing is recorded for {date}" }
   "{date} is no longer recorded as: {describe(outcome)}\n"

@@ -35,7 +35,8 @@ pub fn add(edit book: Logbook, typed: Name, options: ShowOptions) -> Text {
 }
 
 pub fn retire(edit book: Logbook, typed: Name) -> Text {
-  name = find(book, typed)
+  name = book.show_names().spell(typed)
+  if not book.shows.has(name) { fail unknown(name) }
   book.shows.retain((other, _) => other != name)
   "{name} is out of the repertoire.\n"
 }
@@ -45,12 +46,7 @@ pub fn list(book: Logbook) -> Text {
   book.shows.map((name, show) => describe(name, show)).join("")
 }
 
-// Returns the name as the repertoire spells it.
-pub fn find(book: Logbook, typed: Name) -> Name {
-  name = book.show_names().spell(typed)
-  if not book.shows.has(name) { fail Refusal { message: "there's no show called {name}" } }
-  name
-}
+pub fn unknown(name: Name) -> Refusal { Refusal { message: "there's no show called {name}" } }
 
 fn describe(name: Name, show: Show) -> Text {
   seas = if show.max_sea is some(limit) { "seas up to {meters(limit)}" } else { "any sea" }
