@@ -36,12 +36,36 @@ pub fn Conditions.entered_performers(self) -> List<Name> {
   @performers.flat_map(entry => entry.performers)
 }
 
-pub fn Conditions.enter_sea(edit self, dates: Span, height: Meters) {
-  claim every date: Date {
-    if dates.has(date) { @sea(date) == height } else { @sea(date) == (old self).sea(date) }
+// These evenings have this sea, and all else is as it was.
+pub spec fn sets_sea(was: Conditions, now: Conditions, dates: Span, height: Meters) -> Bool {
+  now.performers == was.performers and every date: Date {
+    if dates.has(date) { now.sea(date) == height } else { now.sea(date) == was.sea(date) }
   }
+}
+
+pub fn Conditions.enter_sea(edit self, dates: Span, height: Meters) {
+  claim sets_sea(old self, self, dates, height)
 
   @seas.push(SeaEntry { dates, height })
+}
+
+// These performers can or can't perform on these evenings, and all else is as it was.
+pub spec fn sets_performers(
+  was: Conditions,
+  now: Conditions,
+  dates: Span,
+  performers: [Name],
+  are_available: Bool,
+) -> Bool {
+  now.seas == was.seas and every performer: Name {
+    every date: Date {
+      if dates.has(date) and performers.has(performer) {
+        now.is_available(performer, date) == are_available
+      } else {
+        now.is_available(performer, date) == was.is_available(performer, date)
+      }
+    }
+  }
 }
 
 pub fn Conditions.enter_performers(
@@ -50,15 +74,7 @@ pub fn Conditions.enter_performers(
   performers: [Name],
   are_available: Bool,
 ) {
-  claim every performer: Name {
-    every date: Date {
-      if dates.has(date) and performers.has(performer) {
-        @is_available(performer, date) == are_available
-      } else {
-        @is_available(performer, date) == (old self).is_available(performer, date)
-      }
-    }
-  }
+  claim sets_performers(old self, self, dates, performers, are_available)
 
   @performers.push(PerformerEntry { dates, performers, are_available })
 }

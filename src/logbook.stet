@@ -25,6 +25,14 @@ pub spec fn keeps_printed(was: Logbook, now: Logbook) -> Bool {
   }
 }
 
+pub spec fn only_shows_differ(was: Logbook, now: Logbook) -> Bool {
+  identical(now, Logbook { ..was, shows: now.shows })
+}
+
+pub spec fn only_conditions_differ(was: Logbook, now: Logbook) -> Bool {
+  identical(now, Logbook { ..was, conditions: now.conditions })
+}
+
 pub spec fn only_groups_differ(was: Logbook, now: Logbook) -> Bool {
   identical(now, Logbook { ..was, groups: now.groups })
 }

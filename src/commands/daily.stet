@@ -1,13 +1,17 @@
 // The commands that enter seas and performers, and say what they allow.
 import time { Date }
 import unicode
+import /src/conditions { sets_performers, sets_sea }
 import /src/dates { Span }
-import /src/logbook { Logbook }
+import /src/logbook { Logbook, only_conditions_differ }
 import /src/names { Name }
 import /src/repertoire { Meters }
 import ./wording { Refusal, explain, meters, seas }
 
 pub fn enter_sea(edit book: Logbook, dates: Span, height: Meters) -> Text {
+  claim sets_sea((old book).conditions, book.conditions, dates, height)
+  claim only_conditions_differ(old book, book)
+
   book.conditions.enter_sea(dates, height)
   "Seas on {dates}: {meters(height)}\n"
 }
@@ -18,6 +22,17 @@ pub fn enter_performers(
   typed: [Name],
   are_available: Bool,
 ) -> Text {
+  spec named = (old book).performer_names().spell_all(typed)
+  claim succeeds == every name in named {
+    any _, show in book.shows { show.performers.has(name) }
+  }
+
+  claim if succeeds {
+    sets_performers((old book).conditions, book.conditions, dates, named, are_available)
+  }
+
+  claim only_conditions_differ(old book, book)
+
   performers = book.performer_names().spell_all(typed)
 
   // If a misspelled name were accepted, a performer who's away would stay on the program.

@@ -1,6 +1,6 @@
 // The commands that keep the repertoire.
 import cli
-import /src/logbook { Logbook }
+import /src/logbook { Logbook, only_shows_differ }
 import /src/names { Name }
 import /src/repertoire { Meters, Show }
 import ./wording { Refusal, meters }
@@ -18,7 +18,24 @@ pub ShowOptions is cli.Cli {
   max_sea as "--max-sea METERS"
 }
 
+// Nothing in the logbook has changed but this show.
+spec fn changes_only(was: Logbook, now: Logbook, name: Name) -> Bool {
+  only_shows_differ(was, now) and every other: Name {
+    other == name or now.shows.get(other) == was.shows.get(other)
+  }
+}
+
 pub fn add(edit book: Logbook, typed: Name, options: ShowOptions) -> Text {
+  spec named = (old book).show_names().spell(typed)
+  claim succeeds == (options.replace or not (old book).shows.has(named))
+  claim changes_only(old book, book, named)
+  claim if succeeds {
+    book.shows.get(named) is some(added)
+      and added.songs == (old book).song_names().spell_all(options.songs)
+      and added.performers == (old book).performer_names().spell_all(options.performers)
+      and added.max_sea == options.max_sea
+  }
+
   name = book.show_names().spell(typed)
   if book.shows.has(name) and not options.replace {
     fail Refusal { message: "there's already a show called {name}. To change it, add --replace" }
@@ -35,6 +52,10 @@ pub fn add(edit book: Logbook, typed: Name, options: ShowOptions) -> Text {
 }
 
 pub fn retire(edit book: Logbook, typed: Name) -> Text {
+  spec named = (old book).show_names().spell(typed)
+  claim succeeds == (old book).shows.has(named)
+  claim changes_only(old book, book, named) and not book.shows.has(named)
+
   name = book.show_names().spell(typed)
   if not book.shows.has(name) { fail unknown(name) }
   book.shows.retain((other, _) => other != name)
