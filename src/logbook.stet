@@ -41,6 +41,10 @@ pub spec fn only_history_differs(was: Logbook, now: Logbook) -> Bool {
   identical(now, Logbook { ..was, history: now.history })
 }
 
+pub spec fn only_printed_differs(was: Logbook, now: Logbook) -> Bool {
+  identical(now, Logbook { ..was, printed: now.printed })
+}
+
 pub Logbook is Json { is_saved = true }
 
 pub fn Logbook.new() -> Logbook { Logbook {} }
@@ -64,6 +68,9 @@ pub spec fn Logbook.can_play(self, name: Name, date: Date) -> Bool {
 
 // Returns the evening's printed show, unless that has become impossible.
 pub fn Logbook.standing_bill(self, date: Date) -> Bill? {
+  claim result
+    == if @printed.get(date) is some(held) and @can_play(held.show, date) { held } else { none }
+
   bill = try @printed.get(date)
   if @obstacle(bill.show, date) is none { bill } else { none }
 }
@@ -72,7 +79,11 @@ pub fn Logbook.standing_bill(self, date: Date) -> Bill? {
 // else changes `printed`.
 pub fn Logbook.print(edit self, date: Date, bill: Bill?) {
   claim @printed.get(date) == ((old self).standing_bill(date) else bill)
-  claim keeps_printed(old self, self)
+  claim every other: Date {
+    other == date or @printed.get(other) == (old @printed).get(other)
+  }
+
+  claim keeps_printed(old self, self) and only_printed_differs(old self, self)
 
   if @standing_bill(date) is not none { return }
   if bill is some(chosen) { @printed[date] = chosen } else { @printed.swap_remove(date) }
@@ -80,6 +91,10 @@ pub fn Logbook.print(edit self, date: Date, bill: Bill?) {
 
 // The printed evenings that haven't been recorded as played or canceled, in order.
 pub fn Logbook.pending_dates(self) -> List<Date> {
+  claim every date: Date {
+    result.has(date) == (@printed.has(date) and not @history.has(date))
+  }
+
   @printed.keys().filter(date => not @history.has(date)).sorted()
 }
 

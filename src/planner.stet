@@ -31,7 +31,7 @@ spec fn is_filled_if_open(book: Logbook, night: Night) -> Bool {
 }
 
 // A printed evening keeps its show and its songs for as long as that show can play.
-spec fn follows_printed(book: Logbook, night: Night) -> Bool {
+pub spec fn follows_printed(book: Logbook, night: Night) -> Bool {
   printed = book.printed.get(night.date) else return true
   book.history.has(night.date)
     or not book.can_play(printed.show, night.date)
@@ -43,17 +43,53 @@ spec fn keeps_history(book: Logbook, expected: History) -> Bool {
   every date, outcome in book.history { expected.get(date) == outcome }
 }
 
+// A show that's newly chosen has an audience, and its present songs.
+spec fn is_printed_or_current(book: Logbook, night: Night) -> Bool {
+  bill = night.bill else return true
+  book.standing_bill(night.date) == bill
+    or (book.shows.get(bill.show)?.songs == bill.songs
+      and any _, group in book.groups { group.is_aboard(night.date) })
+}
+
+// This show is expected to play on this evening. With no show, just what's recorded is expected.
+pub spec fn is_expected(book: Logbook, expected: History, date: Date, bill: Bill?) -> Bool {
+  chosen = bill else return expected.get(date) == book.history.get(date)
+  expected.get(date) is some(:played(program))
+    and program.shows == [chosen.show]
+    and program.songs == chosen.songs
+}
+
+// An evening that isn't being planned is expected to be as it's recorded, or else as it's printed.
+spec fn is_expected_as_entered(book: Logbook, expected: History, date: Date) -> Bool {
+  is_expected(
+    book,
+    expected,
+    date,
+    if book.history.has(date) { none } else { book.standing_bill(date) },
+  )
+}
+
 pub fn plan(book: Logbook, dates: Span) -> Plan {
   claim result.nights.map(night => night.date) == dates.first.through(dates.last)
   claim every night in result.nights { is_possible(book, night) }
   claim every night in result.nights { is_filled_if_open(book, night) }
   claim every night in result.nights { follows_printed(book, night) }
+  claim every night in result.nights { is_printed_or_current(book, night) }
   claim keeps_history(book, result.expected)
+  claim every night in result.nights { is_expected(book, result.expected, night.date, night.bill) }
+  claim every date: Date {
+    dates.has(date) or is_expected_as_entered(book, result.expected, date)
+  }
 
   var nights = List<Night>(), expected = with_printed_played(book), picks = Map<Date, Int>()
   for date in dates.first.through(dates.last) {
     invariant keeps_history(book, expected)
+    invariant every night in nights { is_expected(book, expected, night.date, night.bill) }
+    invariant every other: Date {
+      nights.any(night => night.date == other) or is_expected_as_entered(book, expected, other)
+    }
 
+    prove every night in nights { night.date != date }
     bills = candidates(book, date)
     if bills.is_empty() {
       nights.push(Night { date, bill: none })
@@ -71,9 +107,19 @@ pub fn plan(book: Logbook, dates: Span) -> Plan {
 
 fn with_printed_played(book: Logbook) -> History {
   claim keeps_history(book, result)
+  claim every date: Date { is_expected_as_entered(book, result, date) }
 
   var expected = copy book.history
-  for date in book.pending_dates() {
+  pending = book.pending_dates()
+  for at, date in pending {
+    invariant every other: Date {
+      if pending[..at].has(other) {
+        is_expected_as_entered(book, expected, other)
+      } else {
+        expected.get(other) == book.history.get(other)
+      }
+    }
+
     if book.standing_bill(date) is some(bill) { expected[date] = :played(Program.of(bill)) }
   }
 

@@ -5,9 +5,9 @@ import zone
 import /src/dates { Span }
 import /src/exposure
 import /src/history { Item }
-import /src/logbook { Logbook, keeps_printed }
+import /src/logbook { Logbook, keeps_printed, only_printed_differs }
 import /src/passengers { Group }
-import /src/planner { Night, Plan }
+import /src/planner { Night, Plan, follows_printed, is_expected }
 import ./wording { explain }
 
 pub fn draft(book: Logbook, dates: Span) -> Text {
@@ -22,13 +22,60 @@ pub fn print(edit book: Logbook, dates: Span) -> Text {
     (old book).printed.get(date) == bill or book.can_play(bill.show, date)
   }
 
-  plan = planner.plan(book, dates)
-  notes = footnotes(book, dates)  // These come first, to say why a printed show is being replaced.
-  for night in plan.nights {
-    if not book.history.has(night.date) { book.print(night.date, night.bill) }
+  // It makes the choices that `draft` would. Each evening that isn't recorded then holds just the
+  // show and the songs that the report lists for it, and nothing else changes.
+  spec drafted = planner.plan(old book, dates)
+  claim result == report(book, drafted) + footnotes(old book, dates)
+  claim every night in drafted.nights {
+    book.history.has(night.date) or book.printed.get(night.date) == night.bill
   }
 
+  claim every date: Date {
+    if dates.has(date) and not book.history.has(date) {
+      is_expected(book, drafted.expected, date, book.printed.get(date))
+    } else {
+      book.printed.get(date) == (old book).printed.get(date)
+    }
+  }
+
+  claim only_printed_differs(old book, book)
+
+  plan = planner.plan(book, dates)
+  notes = footnotes(book, dates)  // These come first, to say why a printed show is being replaced.
+  hold(edit book, plan.nights)
   report(book, plan) + notes
+}
+
+// A recorded evening keeps whatever was printed for it, in case its record is forgotten.
+fn hold(edit book: Logbook, nights: [Night]) {
+  proved require every at, night in nights {
+    every earlier in nights[..at] { earlier.date != night.date }
+  }
+
+  proved require every night in nights { follows_printed(book, night) }
+  claim only_printed_differs(old book, book) and keeps_printed(old book, book)
+  claim every night in nights {
+    book.history.has(night.date) or book.printed.get(night.date) == night.bill
+  }
+
+  claim every date: Date {
+    (not book.history.has(date) and any night in nights { night.date == date })
+      or book.printed.get(date) == (old book).printed.get(date)
+  }
+
+  for at, night in nights {
+    invariant only_printed_differs(old book, book) and keeps_printed(old book, book)
+    invariant every done in nights[..at] {
+      book.history.has(done.date) or book.printed.get(done.date) == done.bill
+    }
+
+    invariant every date: Date {
+      (not book.history.has(date) and any done in nights[..at] { done.date == date })
+        or book.printed.get(date) == (old book).printed.get(date)
+    }
+
+    if not book.history.has(night.date) { book.print(night.date, night.bill) }
+  }
 }
 
 // Runs a command, and adds a warning to its reply for each printed evening that it makes
