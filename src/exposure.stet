@@ -2,6 +2,7 @@
 // never stored, so a late entry or a correction can't leave a count out of date.
 import time { Date }
 import ./history { History, Item }
+import ./names { Name }
 import ./passengers { Group }
 
 pub spec fn was_aboard_for(group: Group, history: History, item: Item, before: Date) -> Bool {
@@ -40,7 +41,28 @@ pub fn count(groups: [Group], history: History, item: Item, evening: Date) -> In
   })
 }
 
+// Names the groups that `count` counts.
+pub fn counted_groups(
+  groups: Map<Name, Group>,
+  history: History,
+  item: Item,
+  evening: Date,
+) -> List<Name> {
+  claim every name: Name {
+    result.has(name)
+      == (groups.get(name) is some(group)
+        and group.is_aboard(evening)
+        and was_aboard_for(group, history, item, evening))
+  }
+
+  groups
+    .filter((_, group) => group.is_aboard(evening) and recognizes(group, history, item, evening))
+    .keys()
+}
+
 pub fn people_aboard(groups: [Group], evening: Date) -> Int {
+  claim result == groups.filter(group => group.is_aboard(evening)).sum(group => group.people)
+
   groups.sum(group => if group.is_aboard(evening) { group.people } else { 0 })
 }
 

@@ -20,6 +20,10 @@ pub fn Program.items(self) -> List<Item> {
 
 pub fn Program.has(self, item: Item) -> Bool {
   claim result == @items().has(item)
+  claim every name: Name {
+    (item != :show(name) or result == @shows.has(name))
+      and (item != :song(name) or result == @songs.has(name))
+  }
 
   match item {
     :show(name) => @shows.has(name)

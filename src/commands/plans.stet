@@ -6,7 +6,6 @@ import /src/dates { Span }
 import /src/exposure
 import /src/history { Item }
 import /src/logbook { Logbook, keeps_printed, only_printed_differs }
-import /src/passengers { Group }
 import /src/planner { Night, Plan, follows_printed, is_expected }
 import ./wording { explain }
 
@@ -109,39 +108,67 @@ fn footnotes(book: Logbook, dates: Span) -> Text {
 }
 
 fn report(book: Logbook, plan: Plan) -> Text {
-  groups = book.groups.values()
   var rows: List<List<Text>> = [["Evening", "Aboard", "Status", "Program", "Seen", "Expected"]]
   for night in plan.nights {
-    audience = groups.filter(group => group.is_aboard(night.date))
+    listed = listing(book, plan, night.date)
     heading: List<Text> = [
       "{zone.format("%a", night.date.start_of_day())} {night.date}",
-      exposure.people_aboard(audience, night.date).with_commas(),
+      listed.aboard.with_commas(),
       status(book, night),
     ]
 
-    some(:played(program)) = plan.expected.get(night.date) else {
-      rows.push(heading)
-      continue
-    }
-
-    for at, item in program.items() {
+    if listed.lines.is_empty() { rows.push(heading) }
+    for at, line in listed.lines {
       lead: List<Text> = if at == 0 { heading } else { List.filled(heading.size, "") }
-      rows.push(lead + item_cells(book, plan, audience, item, night.date))
+      rows.push(lead + cells(line))
     }
   }
 
   unicode.format_table(rows, [:left, :right, :left, :left, :right, :right])
 }
 
-fn item_cells(book: Logbook, plan: Plan, audience: [Group], item: Item, date: Date) -> List<Text> {
-  [
-    match item {
-      :show(name) => "{name}"
-      :song(name) => "  {name}"
-    },
-    exposure.count(audience, book.history, item, date).with_commas(),
-    exposure.count(audience, plan.expected, item, date).with_commas(),
-  ]
+// What a report says about one evening, before it's laid out.
+data Listing { aboard: Int, lines: List<Line> }
+data Line { item: Item, seen: Int, expected: Int }
+
+fn listing(book: Logbook, plan: Plan, date: Date) -> Listing {
+  spec everyone = book.groups.values()
+  claim result.aboard == exposure.people_aboard(everyone, date)
+  claim if plan.expected.get(date) is some(:played(listed)) {
+    result.lines.map(line => line.item) == listed.items()
+  } else {
+    result.lines.is_empty()
+  }
+
+  claim every line in result.lines {
+    line.seen == exposure.count(everyone, book.history, line.item, date)
+      and line.expected == exposure.count(everyone, plan.expected, line.item, date)
+  }
+
+  groups = book.groups.values()
+  items: List<Item> = if plan.expected.get(date) is some(:played(program)) {
+    program.items()
+  } else {
+    []
+  }
+
+  Listing {
+    aboard: exposure.people_aboard(groups, date),
+    lines: items.map(item => Line {
+      item,
+      seen: exposure.count(groups, book.history, item, date),
+      expected: exposure.count(groups, plan.expected, item, date),
+    }),
+  }
+}
+
+fn cells(line: Line) -> List<Text> {
+  label = match line.item {
+    :show(name) => "{name}"
+    :song(name) => "  {name}"
+  }
+
+  [label, line.seen.with_commas(), line.expected.with_commas()]
 }
 
 fn status(book: Logbook, night: Night) -> Text {

@@ -149,8 +149,6 @@ pub fn list_seen(book: Logbook, date: Date) -> Text {
 
 fn seen_row(book: Logbook, label: Str, item: Item, date: Date) -> List<Text> {
   seen = exposure.count(book.groups.values(), book.history, item, date)
-  seen_by = book.groups.filter(
-    (_, group) => group.is_aboard(date) and exposure.recognizes(group, book.history, item, date)
-  )
-  [label, seen.with_commas(), seen_by.keys().join(", ")]
+  seen_by = exposure.counted_groups(book.groups, book.history, item, date)
+  [label, seen.with_commas(), seen_by.join(", ")]
 }
