@@ -12,10 +12,18 @@ import ./commands/record { PlayedOptions }
 import ./commands/shows { ShowOptions }
 import ./commands/wording { Refusal }
 import ./dates { Span }
-import ./logbook { Logbook }
+import ./logbook { Logbook, keeps_printed }
 import ./names { Name }
 import ./repertoire { Meters }
 import ./storage { load }
+
+// Whatever the command, a printed evening that could play is saved as it was read.
+claim before storage.encode(now) { last storage.decode returned was and keeps_printed(was, now) }
+claim never uses files except [files.read, storage.update]
+claim never uses Logbook.print except [plans.print]
+
+// Only `played` depends on today's date.
+claim never uses Clock.now except [local_date]
 
 // Chooses a cruise lounge's nightly shows, so that few passengers sit through a repeat.
 // A DATE is written as 2025-03-01. DATES is one of those, or a range such as

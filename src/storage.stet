@@ -10,10 +10,16 @@ pub fn load(path: Path) -> Logbook { json.decode_saved<Logbook>(io.read(path)) }
 pub fn update<E>(path: Path, change: pure fn(edit Logbook) -> Text fails E) -> Text {
   var reply = ""
   io.update(path, contents => {
-    var book = if contents is some(saved) { json.decode_saved<Logbook>(saved) } else { Logbook() }
+    var book = decode(contents)
     reply = change(edit book)
-    "{json.pretty(json.encode(book))}\n".into_bytes()
+    encode(book)
   })
 
   reply
 }
+
+fn decode(contents: [u8]?) -> Logbook {
+  if contents is some(saved) { json.decode_saved<Logbook>(saved) } else { Logbook() }
+}
+
+fn encode(book: Logbook) -> List<u8> { "{json.pretty(json.encode(book))}\n".into_bytes() }
