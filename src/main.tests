@@ -490,3 +490,11 @@ test "whatever fails, the logbook is the old one or the new one" with scenarios 
     check_all_or_nothing("print 2025-03-08..2025-03-09", reads: ["plan 2025-03-08..2025-03-09"])
   })
 }
+
+test "a new logbook is saved whole or not at all" with scenarios {
+  with_lounge(() => check_all_or_nothing("sea 2025-03-01 2", reads: ["possible 2025-03-01"]))
+}
+
+test "two commands that both start a logbook lose nothing" with scenarios {
+  with_lounge(() => check_concurrent("show Piano", each("show Magic", "show piano -s Imagine")))
+}

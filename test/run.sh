@@ -34,3 +34,12 @@ END
 
 lounge print 2025-03-02
 grep -q 'printed  Piano Bar' out
+
+# An entry is kept even if its reply can't be written.
+if [ -w /dev/full ]; then
+  code=0
+  "$PROGRAM" cancel 2025-03-02 > /dev/full 2> out || code=$?
+  [ "$code" = 4 ]
+  lounge plan 2025-03-02
+  grep -q canceled out
+fi
