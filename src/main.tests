@@ -58,6 +58,17 @@ test "shows are added, replaced and retired" with scenarios {
   })
 }
 
+test "a song or a performer keeps its spelling while it's in no show" with scenarios {
+  with_lounge(() => {
+    set_sail()
+    lounge("played 2025-03-02 Broadway")
+    lounge("retire Broadway")
+    lounge("show Revue -s CABARET -p BO")
+    expect lounge("seen 2025-03-03").ends_with("Cabaret     1,200  Miami")
+    expect lounge("possible 2025-03-03").ends_with("Revue  can play")
+  })
+}
+
 test "part of a group can go ashore and come back" with scenarios {
   with_lounge(() => {
     lounge("board Miami --people 1200 --on 2025-03-01 --until 2025-03-08")
@@ -309,6 +320,17 @@ test "a fresh show isn't saved for unknown seas when the plan also starts in the
   })
 }
 
+test "a plan avoids what played years ago for people who have come back" with scenarios {
+  with_lounge(() => {
+    lounge("show Piano")
+    lounge("show Magic")
+    lounge("board Regulars --people 1000000 --on 2015-03-01 --until 2015-03-02")
+    lounge("played 2015-03-01 Piano")
+    lounge("rejoin Regulars --on 2025-03-01 --until 2025-03-02")
+    expect lounge("plan 2025-03-01").contains("Magic")
+  })
+}
+
 test "a long voyage has no repeat while a fresh show is left, up to the calendar's end"
     with scenarios {
   with_lounge(() => {
@@ -417,6 +439,7 @@ test "a value that makes no sense is rejected before anything is saved" with sce
       "sea 2025-03-02..2025-03-01 1",
       "available 2025-03-01",
       "board Miami --people 0 --on 2025-03-01 --until 2025-03-08",
+      "board Miami --people 1000001 --on 2025-03-01 --until 2025-03-08",
       "board Miami --people 9223372036854775807 --on 2025-03-01 --until 2025-03-08",
       "board Miami --people 9 --on 2025-03-01 --until 2025-03-01",
       "board Miami --people 9 --on 2025-02-30 --until 2025-03-08",

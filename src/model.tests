@@ -137,17 +137,18 @@ pub fn Model.apply(edit self, step: Step) {
     :print(days) => @print(days.list())
   }
 
-  // The director is told at once of each printed evening that the step has made impossible.
-  for day in @impossible_days() {
-    warning = "{@printed[day].act.name} was printed for {date(day)}, but can't play"
-    expect were_impossible.has(day) or @reply.contains(warning)
-  }
+  // The director is told at once of each printed evening that the step has made impossible. One
+  // that already was is mentioned again only if the reason may have changed.
+  warned = warned_dates(@reply)
+  for day in @impossible_days() { expect were_impossible.has(day) or warned.has(date(day)) }
+  expect warned.all(warning => @impossible_days().any(day => date(day) == warning))
+  if step is :board(_, _, _) | :played(_, _, _, _, _) | :cancel(_) { expect warned.is_empty() }
 }
 
 fn Model.enter(edit self, command: Str) { @reply = lounge(command) }
 
 fn Model.impossible_days(self) -> List<Int> {
-  @printed.keys().filter(day => not @performed.has(day) and @standing(day) is none)
+  @printed.keys().filter(day => not @performed.has(day) and @standing(day) is none).sorted()
 }
 
 // Returns a passenger of a group, or of an unknown one if there are none.
@@ -298,6 +299,11 @@ fn Model.check_plan(self, days: [Int]) -> Map<Int, Billing> {
   saved = read_file("lounge.json")
   report = lounge("plan {dates(days)}")
   expect read_file("lounge.json") == saved
+  expect warned_dates(report) == @impossible_days().map(day => date(day))
+
+  unrecorded = @printed.keys().filter(day => day < days[0] and @standing(day) is not none).sorted()
+  reminder = report.cut_text("counted only as expected: ").1 else ".\n"
+  expect reminder == "{unrecorded.map(day => date(day)).join(", ")}.\n"
   @check_report(days, report)
 }
 
@@ -417,4 +423,8 @@ fn read_report(report: Str) -> List<Evening> {
   }
 
   evenings
+}
+
+fn warned_dates(reply: Str) -> List<Text> {
+  reply.lines().filter_map(line => "{(try line.cut_text(" was printed for ").1).cut(',').0}")
 }
