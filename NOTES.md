@@ -15,6 +15,7 @@
 
 ## Other rules
 - A group is aboard for the evening of the day that it boards, and not for that of the day that it leaves.
+- `leave` changes a group's last stay. A group can rejoin on the day that it leaves, or later.
 - A group has 1 to 1,000,000 people, and a name that no earlier group has. To correct one, remove it and board it again, which loses nothing.
 - A plan has one show an evening, though several can be recorded as played.
 - Seas exactly at a show's limit are within it. Heights have at most two decimal places.
@@ -25,6 +26,7 @@
 - A canceled evening stays dark until `forget` or `played`. To get another show instead, enter what stops the first.
 - An evening with nobody aboard gets no show, unless one is already printed.
 - A printed show that has become impossible comes back if it's possible again before its evening is reprinted.
+- `print` leaves a played or canceled evening alone, so its printed show is still there after `forget`.
 - An evening that was printed with no show isn't held, and can be filled later.
 - A printed evening is never taken as seen until it's recorded. Later plans list it as a reminder.
 - Of plans with equal repeats, the search prefers the one whose repeats come later, and then the one with longer gaps between them.
