@@ -320,6 +320,43 @@ test "a fresh show isn't saved for unknown seas when the plan also starts in the
   })
 }
 
+// Miami has seen Broadway. The pianist is entered for the week, and Ana only up to the 2nd.
+fn enter_ana_daily() {
+  lounge("show Broadway -p Ana")
+  lounge("show Piano -p Pat")
+  lounge("board Miami --people 1200 --on 2025-03-01 --until 2025-03-08")
+  lounge("board Nassau --people 5 --on 2025-03-02 --until 2025-03-08")
+  lounge("available 2025-03-01..2025-03-07 Pat")
+  lounge("available 2025-03-01..2025-03-02 Ana")
+  lounge("played 2025-03-01 Broadway")
+}
+
+test "a fresh show isn't saved for evenings whose other performers aren't entered yet"
+    with scenarios {
+  with_lounge(() => {
+    enter_ana_daily()
+    plan = lounge("plan 2025-03-02..{each("2025-03-02", "2025-03-07")}")
+    expect plan.contains("2025-03-02   1,205  draft   Piano")
+  })
+}
+
+test "a fresh show is saved for evenings when the others are known to be away" with scenarios {
+  with_lounge(() => {
+    enter_ana_daily()
+    lounge("unavailable 2025-03-03..2025-03-07 Ana")
+    expect lounge("plan 2025-03-02").contains("Broadway")
+  })
+}
+
+test "a guest's fresh show plays on the one evening that's entered for them" with scenarios {
+  with_lounge(() => {
+    enter_ana_daily()
+    lounge("show Magic -p Cy")
+    lounge("available 2025-03-02 Cy")
+    expect lounge("plan 2025-03-02").contains("Magic")
+  })
+}
+
 test "a plan avoids what played years ago for people who have come back" with scenarios {
   with_lounge(() => {
     lounge("show Piano")
