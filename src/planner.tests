@@ -85,3 +85,45 @@ test "with a past, printed evenings and rejoining groups, it does as well as try
       == fewest_repeats(book, settled, dates)
   }
 }
+
+// How far ahead the director enters something.
+table Notice | days: Int {
+  same_day   | 0
+  next_day   | 1
+  week       | 6
+  season     | 60
+}
+
+fn Notice.span(self, today: Int) -> Span { Span { first: day(today), last: day(today + @days) } }
+
+// Nobody stays for more evenings than there are shows, and every show can always play.
+test "however far ahead each entry is made, a voyage with enough shows has no repeats" (
+  performers: [Notice; 5],
+  forecast: Notice,
+  seed: Int,
+) {
+  set_time_limit(120s)
+  var rng = random.new(seed), book = Logbook()
+  for at in 0..performers.size {
+    book.shows["{at}"] = Show {
+      performers: ["{at}"],
+      max_sea: if rng.below(2) == 0 { none } else { 2 },
+    }
+  }
+
+  for boards in 0..8 {
+    stay = Stay { boards: day(boards), leaves: day(boards + 1 + rng.below(performers.size)) }
+    book.groups["{boards}"] = Group { people: 1 + rng.below(500), stays: [stay] }
+  }
+
+  for today in 0..8 {
+    book.conditions.enter_sea(forecast.span(today), 1)
+    for at, notice in performers {
+      book.conditions.enter_performers(notice.span(today), ["{at}"], true)
+    }
+
+    book.history = plan(book, Notice.same_day.span(today)).expected
+    expect book.history.has(day(today))
+    expect repeats(book.groups.values(), book.history, day(today)) == 0
+  }
+}
