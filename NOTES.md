@@ -2,6 +2,7 @@
 
 ## Open questions
 - **What if an evening's seas or performers haven't been entered?** Nothing is assumed. A performer is unavailable until entered, and without a sea entry only a show with no limit is chosen.
+- **Has a performer left when their entries end?** They may just not be entered yet, so no fresh show is held back to cover for them until `unavailable` says so. Taking them as gone would suit a director who enters whole contracts, and cost repeats for one who enters some performers each day.
 - **Does a show that's only planned make a later one a repeat?** Not in the "Seen" count, which rests on what really played. The plan has a second count, "Expected", which supposes that the earlier evenings go ahead.
 - **How does a repeated song weigh against a repeated show?** For each passenger, a known show costs one point, and its songs share another. A show without songs takes both points, so that a short show isn't cheaper to repeat.
 

@@ -79,6 +79,12 @@ pub fn Conditions.enter_performers(
   @performers.push(PerformerEntry { dates, performers, are_available })
 }
 
+// Makes the first evening's performers available on the others too, unless an entry says otherwise.
+pub fn Conditions.suppose_performers_stay(edit self, dates: Span) {
+  performers = Set.of(@entered_performers()).keys().filter(name => @is_available(name, dates.first))
+  @performers.insert(0, PerformerEntry { dates, performers, are_available: true })
+}
+
 // Why a show can't play.
 pub type Obstacle = missing(Name) | too_rough(sea: Meters, limit: Meters) | unknown_sea | retired
 

@@ -96,7 +96,15 @@ pub fn plan(book: Logbook, dates: Span) -> Plan {
       continue
     }
 
-    if not picks.has(date) { picks = pick_from(date, book, expected) }
+    if not picks.has(date) {
+      picks = pick_from(evenings_ahead(date, book, expected), book, expected)
+    }
+
+    if held_back(date, picks[date], book, expected) is some(fresher) {
+      // The later picks were made to follow the other show.
+      picks = Map.of_pairs([(date, fresher)])
+    }
+
     bill = bills[picks[date]]
     nights.push(Night { date, bill })
     expected[date] = :played(Program.of(bill))
@@ -138,9 +146,38 @@ fn candidates(book: Logbook, date: Date) -> List<Bill> {
   })
 }
 
-// Picks among the candidates of the first evening, which has to have some, and of a few after it.
-fn pick_from(first: Date, book: Logbook, expected: History) -> Map<Date, Int> {
-  ahead = evenings_ahead(first, book, expected)
+// A later evening looks short of shows while only some of its performers are entered, so the search
+// may save a fresh one for it. This returns the candidate that would be picked if tonight's
+// performers stayed on, if that's fresher than `pick`. It's no use to suppose so from the start,
+// since a guest's show could then be put off until they've gone.
+fn held_back(date: Date, pick: Int, book: Logbook, expected: History) -> Int? {
+  ahead = evenings_ahead(date, book, expected)
+  dates = ahead.map(evening => evening.date)
+  var supposed = copy book
+  supposed.conditions.suppose_performers_stay(Span { first: date, last: dates[dates.size - 1] })
+  widened = evenings_ahead(date, supposed, expected).filter(evening => dates.has(evening.date))
+
+  options = ahead[0].options
+  if widened == ahead or is_freshest(options[pick], options, date, book, expected) { return none }
+
+  other = pick_from(widened, book, expected)[date]
+  if is_freshest(options[pick], [options[other]], date, book, expected) { none } else { other }
+}
+
+// Whether no rival would be better for this evening, taken by itself.
+fn is_freshest(
+  program: Program,
+  rivals: [Program],
+  date: Date,
+  book: Logbook,
+  expected: History,
+) -> Bool {
+  pick_from([search.Evening { date, options: [program] + rivals }], book, expected)[date] == 0
+}
+
+// Picks among the options of the first of these evenings, and of a few after it.
+fn pick_from(ahead: [search.Evening], book: Logbook, expected: History) -> Map<Date, Int> {
+  first = ahead[0].date
   groups = book.groups.values().filter(group => ahead.any(evening => group.is_aboard(evening.date)))
 
   var evenings = copy ahead

@@ -37,7 +37,8 @@ type Problem { parties: List<Party>, slots: List<Slot>, item_count: Size }
 type Showings = List<List<Int>>
 
 // Returns the position of the option that it picks for each evening. The evenings have to be in
-// order of date. The same input always gives the same picks.
+// order of date. The same input always gives the same picks, which are the first options unless
+// others are better.
 pub fn choose(groups: [Group], evenings: [Evening]) -> List<Int> {
   problem = Problem(groups, evenings)
   open = List.filled_by(evenings.size, at => at).filter(at => evenings[at].options.size > 1)
