@@ -69,6 +69,47 @@ test "a song or a performer keeps its spelling while it's in no show" with scena
   })
 }
 
+test "a pasted name is the one that it looks like" with scenarios {
+  with_lounge(() => {
+    lounge("show Piano -s 'My Way'")
+    lounge("show Revue -s 'My\u{a0}Way'")
+    lounge("board Miami --people 9 --on 2025-03-01 --until 2025-03-08")
+    lounge("played 2025-03-01 Piano")
+    expect lounge("seen 2025-03-02").ends_with("My Way         9  Miami")
+    expect_refusal(
+      "board Miami\u{200b} --people 9 --on 2025-03-01 --until 2025-03-08",
+      "there's already a group called Miami",
+    )
+  })
+}
+
+test "nothing can be given a name that can't be seen" with scenarios {
+  arguments = each(
+    "show \u{200b}",
+    "show Revue -s \u{200b}",
+    "show Revue -p \u{200b}",
+    "board \u{200b} --people 9 --on 2025-03-01 --until 2025-03-08",
+    "split Miami \u{200b} --people 9",
+    "played 2025-03-01 Piano --add \u{200b}",
+  )
+
+  with_lounge(() => {
+    set_sail()
+    expect run_command(arguments).exit_code == 2
+  })
+}
+
+test "a logbook that already has invisible or look-alike names can be put right" with scenarios {
+  with_lounge(() => {
+    write_file("lounge.json", `{"shows":{"Piano":{},"Piano\u200b":{"max_sea":1},"\u200b":{}}}`)
+    lounge("retire \u{200b}")
+    lounge("retire piano")
+    expect lounge("shows") == "Piano\u{200b} (seas up to 1 m)"
+    lounge("retire piano")
+    expect lounge("shows") == "There are no shows."
+  })
+}
+
 test "part of a group can go ashore and come back" with scenarios {
   with_lounge(() => {
     lounge("board Miami --people 1200 --on 2025-03-01 --until 2025-03-08")
