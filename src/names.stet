@@ -53,5 +53,35 @@ test "a known name keeps its spelling, whatever the case, padding or form of its
   expect Speller(["Café"]).spell(" Cafe ") == "Cafe"
 }
 
+// What pasted text can hold without showing it.
+table Hidden       | text: Str {
+  nothing          | ""
+  zero_width_space | "\u{200b}"
+  joiner           | "\u{200d}"
+  word_joiner      | "\u{2060}"
+  soft_hyphen      | "\u{ad}"
+  byte_order_mark  | "\u{feff}"
+  emoji_style      | "\u{fe0f}"
+}
+
+table Space | text: Str {
+  plain     | " "
+  doubled   | "  "
+  no_break  | "\u{a0}"
+  narrow    | "\u{202f}"
+  wide      | "\u{3000}"
+}
+
+test "names that read the same are one name" (hidden: [Hidden; 7], spaces: [Space; 3]) {
+  var pasted = ""
+  for at, piece in [spaces[0].text, "Cafe", "\u{301}", spaces[1].text, "So", "ng", spaces[2].text] {
+    pasted.add("{hidden[at].text}{piece}")
+  }
+
+  expect Speller(["Café Song"]).spell(pasted) == "Café Song"
+  expect Speller([pasted]).spell("Café Song") == pasted
+  expect Speller([]).spell_all(["Café Song", pasted, "CaféSong"]) == ["Café Song", "CaféSong"]
+}
+
 expect Speller(["Ana"]).spell_all(["Bo", "ana", "BO"]) == ["Bo", "Ana"]
 expect not is_name(each("", " ", "a\nb", "\u{1b}[0m"))
