@@ -20,7 +20,7 @@
 - A group has 1 to 1,000,000 people, and a name that no earlier group has. To correct one, remove it and board it again, which loses nothing.
 - A plan has one show an evening, though several can be recorded as played.
 - Seas exactly at a show's limit are within it. Heights have at most two decimal places.
-- Names ignore case and the spaces around them, and keep their first spelling. Songs with one name are one song, in any show.
+- Names ignore case, invisible characters and the spaces around them, and keep their first spelling. Any run of spaces inside one counts as one space. Songs with one name are one song, in any show.
 - A performer who's in no show is refused, as a likely misspelling.
 - `played` refuses a date after today's on this computer. Nothing else reads the clock.
 - `played` takes the songs that were printed for that show and evening, or else the show's present ones. Changing or retiring the show later doesn't change the record.

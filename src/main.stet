@@ -13,7 +13,7 @@ import ./commands/shows { ShowOptions }
 import ./commands/wording { Refusal }
 import ./dates { Span }
 import ./logbook { Logbook, keeps_printed }
-import ./names { Name }
+import ./names { Name, NewName }
 import ./repertoire { Meters }
 import ./storage { load }
 
@@ -38,13 +38,13 @@ Options is cli.Cli { logbook as "--logbook FILE", command as "COMMAND" }
 type Names = List<Name> where it.size > 0
 
 type Command =
-  | show(name: Name, ShowOptions)  // add a show to the repertoire
+  | show(name: NewName, ShowOptions)  // add a show to the repertoire
   | retire(show: Name)  // take a show out of the repertoire
   | shows  // list the repertoire
-  | board(group: Name, BoardOptions)  // add a group of passengers
+  | board(group: NewName, BoardOptions)  // add a group of passengers
   | leave(group: Name, date: Date)  // change the day that a group leaves
   | rejoin(group: Name, RejoinOptions)  // bring a group back after some nights ashore
-  | split(group: Name, new_group: Name, SplitOptions)  // give part of a group its own name
+  | split(group: Name, new_group: NewName, SplitOptions)  // give part of a group its own name
   | remove_group(group: Name)  // remove a group that was entered by mistake
   | groups  // list the groups
   | sea(dates: Span, meters: Meters)  // enter the wave height

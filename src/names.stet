@@ -7,16 +7,31 @@ fn is_name(text: Str) -> Bool {
   not unicode.trim(text).is_empty() and not text.char_list().any(char => char.is_unsafe_to_print())
 }
 
-// Gives each typed name the spelling that the logbook already has for it. Every name passes through
-// here on its way in, so the rest of the program can compare names with `==`.
-pub type Speller { by_key: Map<Text, Name> }
+// A name that's being given to something. A logbook may already hold an invisible one, so that's
+// still a Name.
+pub type NewName = Name where not look(it).is_empty(), "a name can't be invisible"
 
-pub fn Speller.new(known: [Name]) -> Speller {
-  Speller { by_key: Map.of(Set.of(known).keys(), name => (unicode.name_key(name), name)) }
+// What a reader sees of a name, apart from its case and the width of its spaces.
+fn look(name: Str) -> Text {
+  visible = unicode.split_where(name, unicode.is_default_ignorable).join("")
+  unicode.name_key(unicode.words(visible).join(" "))
 }
 
+// Gives each typed name the spelling that the logbook already has for it. Every name passes through
+// here on its way in, so the rest of the program can compare names with `==`.
+pub type Speller { by_key: Map<Text, Name>, by_look: Map<Text, Name> }
+
+pub fn Speller.new(known: [Name]) -> Speller {
+  distinct_names = Set.of(known).keys()
+  Speller {
+    by_key: Map.of(distinct_names, name => (unicode.name_key(name), name)),
+    by_look: Map.of(distinct_names, name => (look(name), name)),
+  }
+}
+
+// A logbook may already hold two names that look alike, so the closer match comes first.
 pub fn Speller.spell(self, typed: Name) -> Name {
-  @by_key.get(unicode.name_key(typed)) else unicode.trim(typed)
+  @by_key.get(unicode.name_key(typed)) else @by_look.get(look(typed)) else unicode.trim(typed)
 }
 
 // A name that's typed twice is kept once.
@@ -27,22 +42,18 @@ pub fn Speller.spell_all(self, typed: [Name]) -> List<Name> {
   }
 
   claim every name in typed {
-    any alike in typed {
-      unicode.name_key(alike) == unicode.name_key(name) and result.has(@spell(alike))
-    }
+    any alike in typed { look(alike) == look(name) and result.has(@spell(alike)) }
   }
 
   var keys = Set<Text>(), spelled = List<Name>()
   for at, name in typed {
     invariant every key in keys {
-      any alike in typed {
-        unicode.name_key(alike) == key and spelled.has(@spell(alike))
-      }
+      any alike in typed { look(alike) == key and spelled.has(@spell(alike)) }
     }
 
-    invariant every done in typed[..at] { keys.has(unicode.name_key(done)) }
+    invariant every done in typed[..at] { keys.has(look(done)) }
 
-    if keys.add(unicode.name_key(name)) { spelled.push(@spell(name)) }
+    if keys.add(look(name)) { spelled.push(@spell(name)) }
   }
 
   spelled

@@ -5,13 +5,13 @@ import unicode
 import /src/exposure
 import /src/history { Item, Outcome, Program }
 import /src/logbook { Logbook, only_history_differs }
-import /src/names { Name }
+import /src/names { Name, NewName }
 import ./shows
 import ./wording { Refusal }
 
 pub data PlayedOptions {
-  skipped: List<Name>,  // a song that was left out
-  added: List<Name>,    // an extra song, such as an encore
+  skipped: List<Name>,   // a song that was left out
+  added: List<NewName>,  // an extra song, such as an encore
 }
 
 pub PlayedOptions is cli.Cli { skipped as "--skip SONG", added as "--add SONG" }

@@ -1,15 +1,15 @@
 // The commands that keep the repertoire.
 import cli
 import /src/logbook { Logbook, only_shows_differ }
-import /src/names { Name }
+import /src/names { Name, NewName }
 import /src/repertoire { Meters, Show }
 import ./wording { Refusal, meters }
 
 pub data ShowOptions {
-  songs: List<Name>,       // a song in the show
-  performers: List<Name>,  // someone the show can't go on without
-  max_sea: Meters?,        // the highest waves that it can play in
-  replace: Bool,           // replace the show that has this name
+  songs: List<NewName>,       // a song in the show
+  performers: List<NewName>,  // someone the show can't go on without
+  max_sea: Meters?,           // the highest waves that it can play in
+  replace: Bool,              // replace the show that has this name
 }
 
 pub ShowOptions is cli.Cli {
