@@ -51,6 +51,13 @@ spec fn is_printed_or_current(book: Logbook, night: Night) -> Bool {
       and any _, group in book.groups { group.is_aboard(night.date) })
 }
 
+spec fn is_allowed(book: Logbook, night: Night) -> Bool {
+  is_possible(book, night)
+    and is_filled_if_open(book, night)
+    and follows_printed(book, night)
+    and is_printed_or_current(book, night)
+}
+
 // This show is expected to play on this evening. With no show, just what's recorded is expected.
 pub spec fn is_expected(book: Logbook, expected: History, date: Date, bill: Bill?) -> Bool {
   chosen = bill else return expected.get(date) == book.history.get(date)
@@ -84,6 +91,7 @@ pub fn plan(book: Logbook, dates: Span) -> Plan {
   var nights = List<Night>(), expected = with_printed_played(book), picks = Map<Date, Int>()
   for date in dates.first.through(dates.last) {
     invariant keeps_history(book, expected)
+    invariant every night in nights { is_allowed(book, night) }
     invariant every night in nights { is_expected(book, expected, night.date, night.bill) }
     invariant every other: Date {
       nights.any(night => night.date == other) or is_expected_as_entered(book, expected, other)
@@ -135,6 +143,9 @@ fn with_printed_played(book: Logbook) -> History {
 }
 
 fn candidates(book: Logbook, date: Date) -> List<Bill> {
+  claim every offered in result { is_allowed(book, Night { date, bill: offered }) }
+  claim if result.is_empty() { is_allowed(book, Night { date, bill: none }) }
+
   if book.history.has(date) { return [] }
   if book.standing_bill(date) is some(bill) { return [bill] }
   if not book.has_audience(date) { return [] }
