@@ -21,8 +21,6 @@ import ./storage { load }
 claim before storage.encode(now) { last storage.decode returned was and keeps_printed(was, now) }
 claim never uses files except [files.read, storage.update]
 claim never uses Logbook.print except [plans.print]
-
-// Only `played` depends on today's date.
 claim never uses Clock.now except [local_date]
 
 // Chooses a cruise lounge's nightly shows, so that few passengers sit through a repeat.
@@ -59,6 +57,14 @@ type Command =
   | print(dates: Span)  // choose as plan does, and hold those evenings from now on
 
 fn run(command: Command, path: Path) -> Text {
+  // Looking saves nothing, so a draft is never held as if it had been printed.
+  claim if command is :shows | :groups | :possible(_) | :seen(_) | :plan(_) {
+    storage.update never called
+  }
+
+  // Only `played` depends on today's date.
+  claim if command is not :played(_, _, _) { local_date never called }
+
   match command {
     :show(name, options) => update(path, (edit book) => shows.add(edit book, name, options))
     :retire(name) => update(path, (edit book) => shows.retire(edit book, name))
