@@ -5,6 +5,11 @@
 - **Has a performer left when their entries end?** They may just not be entered yet, so no fresh show is held back to cover for them until `unavailable` says so. Taking them as gone would suit a director who enters whole contracts, and cost repeats for one who enters some performers each day.
 - **Does a show that's only planned make a later one a repeat?** Not in the "Seen" count, which rests on what really played. The plan has a second count, "Expected", which supposes that the earlier evenings go ahead.
 - **How does a repeated song weigh against a repeated show?** For each passenger, a known show costs one point, and its songs share another. A show without songs takes both points, so that a short show isn't cheaper to repeat.
+- **Should `retire` and `show --replace` take effect from a date?** They apply to every evening, even a past one. So a retired show has to be added again before `played` takes it, unless it was printed for that evening. Correcting an unprinted evening takes the show's present songs. And printing a past, unrecorded evening again replaces a show that has since been retired. The alternative is to keep each show's old versions.
+- **After `show --replace`, whose performers and limit does a printed evening need?** The new version's, though it keeps its printed songs. So a printed duet stays on the bill when its second singer is written out of the show. The alternative is to hold the evening to what it needed when it was printed.
+- **Should `show --replace` refuse an unknown name?** It adds a show. So after a misspelling, the old show can still be chosen under its old limit.
+- **Should starting a logbook take a command of its own?** An entry starts one if there's none, so a storm that's entered in the wrong folder never reaches the real logbook.
+- **Are "Don't Stop" and "Don’t Stop" one song?** They're two, since punctuation counts in a name. Hearing one doesn't make the other a repeat.
 
 ## Rules that must always hold
 1. A passenger counts as recognizing a show or a song exactly when they're aboard that evening, and were aboard on an earlier evening when it played. Nobody counts twice.
