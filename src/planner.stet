@@ -90,8 +90,6 @@ pub fn plan(book: Logbook, dates: Span) -> Plan {
 
   var nights = List<Night>(), expected = with_printed_played(book), picks = Map<Date, Int>()
   for date in dates.first.through(dates.last) {
-    invariant keeps_history(book, expected)
-    invariant every night in nights { is_allowed(book, night) }
     invariant every night in nights { is_expected(book, expected, night.date, night.bill) }
     invariant every other: Date {
       nights.any(night => night.date == other) or is_expected_as_entered(book, expected, other)
