@@ -1,10 +1,6 @@
 # Notes
 
 ## Open questions
-- **What if an evening's seas or performers haven't been entered?** Nothing is assumed. A performer is unavailable until entered, and without a sea entry only a show with no limit is chosen.
-- **Has a performer left when their entries end?** They may just not be entered yet, so no fresh show is held back to cover for them until `unavailable` says so. Taking them as gone would suit a director who enters whole contracts, and cost repeats for one who enters some performers each day.
-- **Does a show that's only planned make a later one a repeat?** Not in the "Seen" count, which rests on what really played. The plan has a second count, "Expected", which supposes that the earlier evenings go ahead.
-- **How does a repeated song weigh against a repeated show?** For each passenger, a known show costs one point, and its songs share another. A show without songs takes both points, so that a short show isn't cheaper to repeat.
 - **Should `retire` and `show --replace` take effect from a date?** They apply to every evening, even a past one. So a retired show has to be added again before `played` takes it, unless it was printed for that evening. Correcting an unprinted evening takes the show's present songs. And printing a past, unrecorded evening again replaces a show that has since been retired. The alternative is to keep each show's old versions.
 - **After `show --replace`, whose performers and limit does a printed evening need?** The new version's, though it keeps its printed songs. So a printed duet stays on the bill when its second singer is written out of the show. The alternative is to hold the evening to what it needed when it was printed.
 - **Should `show --replace` refuse an unknown name?** It adds a show. So after a misspelling, the old show can still be chosen under its old limit.
@@ -24,6 +20,8 @@
 - `leave` changes a group's last stay. A group can rejoin on the day that it leaves, or later.
 - A group has 1 to 1,000,000 people, and a name that no earlier group has. To correct one, remove it and board it again, which loses nothing.
 - A plan has one show an evening, though several can be recorded as played.
+- Nothing is assumed of seas or performers that haven't been entered. A performer is unavailable until entered, and without a sea entry only a show with no limit is chosen.
+- A performer whose entries end may just not be entered yet, so no fresh show is held back to cover for them until `unavailable` says so.
 - Seas exactly at a show's limit are within it. Heights have at most two decimal places.
 - Names ignore case, invisible characters and the spaces around them, and keep their first spelling. Any run of spaces inside one counts as one space. Songs with one name are one song, in any show.
 - A performer who's in no show is refused, as a likely misspelling.
@@ -35,5 +33,7 @@
 - `print` leaves a played or canceled evening alone, so its printed show is still there after `forget`.
 - An evening that was printed with no show isn't held, and can be filled later.
 - A printed evening is never taken as seen until it's recorded. Later plans list it as a reminder.
+- A show that's only planned makes no later one a repeat in "Seen", which rests on what really played. "Expected" supposes that the earlier evenings go ahead.
+- For each passenger, a known show costs a plan one point, and its songs share another. A show without songs takes both points, so that a short show isn't cheaper to repeat.
 - Of plans with equal repeats, the search prefers the one whose repeats come later, and then the one with longer gaps between them.
 - No show is held back from an evening whose seas are known for one whose seas aren't.
