@@ -633,6 +633,12 @@ test "any busy week agrees with the model" (steps: [Step; 40]) with scenarios {
   check_against_model(steps)
 }
 
+// Spread over a week, few steps correct an evening, or meet one that's printed.
+test "any run of entries for one evening agrees with the model" (steps: [Step; 40]) with scenarios {
+  set_time_limit(120s)
+  check_against_model(steps.map(step => step.on(2)))
+}
+
 table Daily | arguments: Str {
   board     | "board Tampa --people 70 --on 2025-03-02 --until 2025-03-09"
   storm     | "sea 2025-03-09 5"

@@ -40,6 +40,20 @@ pub type Step =
   | forget(Day)
   | print(Days)
 
+// Moves an entry about an evening to this one.
+pub fn Step.on(self, day: Day) -> Step {
+  days = Days { first: day, count: 1 }
+  match self {
+    :sea(_, height) => :sea(days, height)
+    :available(_, performer, is_available) => :available(days, performer, is_available)
+    :played(_, act, second, skip, add) => :played(day, act, second, skip, add)
+    :cancel(_) => :cancel(day)
+    :forget(_) => :forget(day)
+    :print(_) => :print(days)
+    else => self
+  }
+}
+
 // A show that's replaced takes the songs of one act, and the performers and the limit of another.
 data Version { songs_of: Act, needs_of: Act }
 
@@ -60,7 +74,8 @@ pub type Model {
   passengers: List<Passenger> = [],
   seas: Map<Int, Int> = Map(),
   available: Set<(Int, Text)> = Set(),
-  performed: Map<Int, List<Text>> = Map(),  // A canceled evening has no items.
+  performed: Map<Int, List<Text>> = Map(),              // A canceled evening has no items.
+  first_recorded: Map<(Int, Act), List<Text>> = Map(),  // Each show that an evening now lists.
   printed: Map<Int, Billing> = Map(),
   reply: Text = "",  // What the latest entry printed.
 }
@@ -127,10 +142,12 @@ pub fn Model.apply(edit self, step: Step) {
     :cancel(day) => {
       @enter("cancel {date(day)}")
       @performed[day] = []
+      @unlist(day, except: [])
     }
     :forget(day) => if @performed.has(day) {
       @enter("forget {date(day)}")
       @performed.swap_remove(day)
+      @unlist(day, except: [])
     } else {
       expect_refusal("forget {date(day)}")
     }
@@ -246,9 +263,7 @@ fn Model.play(edit self, day: Int, acts: [Act], skip: Song?, add: Song?) {
 
   var shows = Set<Text>(), songs = Set<Text>()
   for act in acts {
-    was_printed = @printed.get(day)?.act == act
-    if not was_printed and not @repertoire.has(act) { return expect_refusal(command) }
-    billed = if was_printed { copy @printed[day].items } else { @items(act) }
+    billed = @starting_items(day, act) else return expect_refusal(command)
     shows.add(billed[0])
     songs.extend(billed[1..])
   }
@@ -261,6 +276,21 @@ fn Model.play(edit self, day: Int, acts: [Act], skip: Song?, add: Song?) {
   if add is some(added) { songs.add(added.name) }
   @enter(command)
   @performed[day] = shows.keys() + songs.keys()
+  @unlist(day, except: acts)
+  for act in acts {
+    @first_recorded[(day, act)] = @starting_items(day, act) else panic("the show was accepted")
+  }
+}
+
+// A show, and then the songs that its record starts from.
+fn Model.starting_items(self, day: Int, act: Act) -> List<Text>? {
+  if @first_recorded.get((day, act)) is some(items) { return items }
+  if @printed.get(day)?.act == act { return @printed[day].items }
+  if @repertoire.has(act) { @items(act) } else { none }
+}
+
+fn Model.unlist(edit self, day: Int, except: [Act]) {
+  @first_recorded.retain((key, _) => key.0 != day or except.has(key.1))
 }
 
 fn Model.print(edit self, days: [Int]) {
