@@ -7,7 +7,14 @@ import ./repertoire { Bill }
 pub type Item = show(Name) | song(Name)
 
 // All that's put on in one evening.
-pub data Program { shows: List<Name>, songs: List<Name> }
+pub data Program {
+  shows: List<Name>,
+  songs: List<Name>,
+
+  // The songs that each show had when it was first recorded here, before any were skipped or added.
+  // Only corrections use them. An older logbook's records have none.
+  billed: Map<Name, List<Name>> = Map(),
+}
 
 pub type Outcome = played(Program) | canceled
 pub type History = Map<Date, Outcome>

@@ -23,15 +23,35 @@ spec fn changes_only(was: Logbook, now: Logbook, date: Date) -> Bool {
   }
 }
 
-// The songs that were printed for this show and evening, or else the show's present ones.
+// The songs that this show had when it was first recorded for this evening.
+spec fn first_recorded(book: Logbook, show: Name, date: Date) -> List<Name>? {
+  some(:played(program)) = book.history.get(date) else return none
+  program.billed.get(show)
+}
+
+// The evening lists this show, but its record is from before its first songs were kept.
+fn is_older_record(book: Logbook, show: Name, date: Date) -> Bool {
+  book.history.get(date) is some(:played(program))
+    and program.shows.has(show)
+    and not program.billed.has(show)
+}
+
+// The songs that this show was first recorded with on this evening, or else those that were printed
+// for it, or else its present ones.
 spec fn announced(book: Logbook, show: Name, date: Date) -> [Name] {
+  if first_recorded(book, show, date) is some(songs) { return songs }
   if book.printed.get(date) is some(bill) and bill.show == show { return bill.songs }
   if book.shows.get(show) is some(present) { present.songs } else { [] }
 }
 
-// Each show was printed for this evening or is in the repertoire, and each song is in one of them.
+// Each show was recorded or printed for this evening, or is in the repertoire, and each song is in
+// one of them.
 spec fn are_known(book: Logbook, date: Date, show_names: [Name], songs: [Name]) -> Bool {
-  (every show in show_names { book.printed.get(date)?.show == show or book.shows.has(show) })
+  (every show in show_names {
+    first_recorded(book, show, date) is not none
+      or book.printed.get(date)?.show == show
+      or book.shows.has(show)
+  })
     and every song in songs {
       any show in show_names { announced(book, show, date).has(song) }
     }
@@ -56,6 +76,17 @@ pub fn played(
         == song_names.spell_all(songs_sung(old book, date, named, left_out, options.added))
   }
 
+  // The next correction starts from the same songs, and a show that's left out starts afresh.
+  claim if succeeds {
+    every show: Name {
+      if named.has(show) and not is_older_record(old book, show, date) {
+        first_recorded(book, show, date) == announced(old book, show, date)
+      } else {
+        first_recorded(book, show, date) is none
+      }
+    }
+  }
+
   if date > today {
     fail Refusal { message: "{date} hasn't come yet: today is {today}" }
   }
@@ -63,7 +94,19 @@ pub fn played(
   show_names = book.show_names().spell_all(typed)
   speller = book.song_names()
   songs = songs_sung(book, date, show_names, speller.spell_all(options.skipped), options.added)
-  record(edit book, date, :played(Program { shows: show_names, songs: speller.spell_all(songs) }))
+  billed = songs_to_keep(book, date, show_names)
+  program = Program { shows: show_names, songs: speller.spell_all(songs), billed }
+  record(edit book, date, :played(program))
+}
+
+// An older record's first songs aren't known, and its show's present ones mustn't pass for them.
+fn songs_to_keep(book: Logbook, date: Date, show_names: [Name]) -> Map<Name, List<Name>> {
+  var kept = Map<Name, List<Name>>()
+  for show in show_names {
+    if not is_older_record(book, show, date) { kept[show] = billed_songs(book, show, date) }
+  }
+
+  kept
 }
 
 fn songs_sung(
@@ -100,6 +143,10 @@ fn songs_sung(
 }
 
 fn billed_songs(book: Logbook, show: Name, date: Date) -> List<Name> {
+  if book.history.get(date) is some(:played(program)) and program.billed.get(show) is some(first) {
+    return first
+  }
+
   if book.printed.get(date) is some(bill) and bill.show == show { return bill.songs }
   present = book.shows.get(show) else fail shows.unknown(show)
   present.songs
