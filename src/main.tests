@@ -58,6 +58,19 @@ test "shows are added, replaced and retired" with scenarios {
   })
 }
 
+test "--replace refuses a show that's misspelled or retired" with scenarios {
+  with_lounge(() => {
+    set_sail()
+    expect_refusal(
+      "show Braodway --replace -p Ana --max-sea 1.5",
+      "there's no show called Braodway",
+    )
+    lounge("played 2025-03-01 Magic")
+    lounge("retire Magic")
+    expect_refusal("show magic --replace", "there's no show called Magic")
+  })
+}
+
 test "a song or a performer keeps its spelling while it's in no show" with scenarios {
   with_lounge(() => {
     set_sail()
