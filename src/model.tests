@@ -250,6 +250,8 @@ fn Model.show(edit self, act: Act, version: Version) {
   if @repertoire.has(act) {
     expect_refusal(command)
     command.add(" --replace")
+  } else {
+    expect_refusal("{command} --replace")
   }
 
   @enter(command)

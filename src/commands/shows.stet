@@ -29,6 +29,13 @@ pub fn add(edit book: Logbook, typed: Name, options: ShowOptions) -> Text {
   spec named = (old book).show_names().spell(typed)
   claim succeeds == (options.replace or not (old book).shows.has(named))
   claim changes_only(old book, book, named)
+
+  // Replacing never adds a show, and adding never replaces one.
+  claim every show: Name {
+    if options.replace { book.shows.has(show) == (old book).shows.has(show) }
+  }
+
+  claim every show, was in (old book).shows { options.replace or book.shows.get(show) == was }
   claim if succeeds {
     book.shows.get(named) is some(added)
       and added.songs == (old book).song_names().spell_all(options.songs)
