@@ -3,7 +3,6 @@
 ## Open questions
 - **Does correcting an older logbook's evening bring it under the rule for corrections?** Not for the shows that it already lists, since the songs that they first had are still unknown. A show that the correction adds is covered, and so is the whole evening after `forget` or `cancel`. The alternative is to hold each show to the songs of its first correction.
 - **After `show --replace`, whose performers and limit does a printed evening need?** The new version's, though it keeps its printed songs. So a printed duet stays on the bill when its second singer is written out of the show. The alternative is to hold the evening to what it needed when it was printed.
-- **Should `show --replace` refuse an unknown name?** It adds a show. So after a misspelling, the old show can still be chosen under its old limit.
 - **Should starting a logbook take a command of its own?** An entry starts one if there's none, so a storm that's entered in the wrong folder never reaches the real logbook.
 - **Are "Don't Stop" and "Don’t Stop" one song?** They're two, since punctuation counts in a name. Hearing one doesn't make the other a repeat.
 
@@ -16,6 +15,7 @@
 6. Nothing that I entered is lost or half saved, even in a power cut or with two terminals open.
 7. Changing or retiring a show never changes what a correction records for an evening that already lists it, within the limit that README.md gives for older logbooks.
 8. An older logbook still opens, with the same counts.
+9. `--replace` never adds a show.
 
 ## Other rules
 - A group is aboard for the evening of the day that it boards, and not for that of the day that it leaves.
@@ -26,7 +26,7 @@
 - A performer whose entries end may just not be entered yet, so no fresh show is held back to cover for them until `unavailable` says so.
 - Seas exactly at a show's limit are within it. Heights have at most two decimal places.
 - Names ignore case, invisible characters and the spaces around them, and keep their first spelling. Any run of spaces inside one counts as one space. Songs with one name are one song, in any show.
-- A performer who's in no show is refused, as a likely misspelling.
+- A performer who's in no show is refused, as a likely misspelling. So is `show --replace` for a name that isn't in the repertoire, even a retired show's.
 - `played` refuses a date after today's on this computer. Nothing else reads the clock.
 - For a show that's new to an evening's record, `played` takes the songs that were printed for that show and evening, or else the show's present ones. Changing or retiring the show later doesn't change the record.
 - Apart from corrections, `retire` and `show --replace` apply to every evening, even a past one. So a retired show has to be added again before `played` takes it for another evening, unless it was printed for that one. And printing a past, unrecorded evening again replaces a show that has since been retired.

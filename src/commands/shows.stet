@@ -27,7 +27,7 @@ spec fn changes_only(was: Logbook, now: Logbook, name: Name) -> Bool {
 
 pub fn add(edit book: Logbook, typed: Name, options: ShowOptions) -> Text {
   spec named = (old book).show_names().spell(typed)
-  claim succeeds == (options.replace or not (old book).shows.has(named))
+  claim succeeds == (options.replace == (old book).shows.has(named))
   claim changes_only(old book, book, named)
 
   // Replacing never adds a show, and adding never replaces one.
@@ -44,6 +44,7 @@ pub fn add(edit book: Logbook, typed: Name, options: ShowOptions) -> Text {
   }
 
   name = book.show_names().spell(typed)
+  if options.replace and not book.shows.has(name) { fail unknown(name) }
   if book.shows.has(name) and not options.replace {
     fail Refusal { message: "there's already a show called {name}. To change it, add --replace" }
   }
