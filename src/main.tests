@@ -617,6 +617,36 @@ test "each logbook stands alone, and a missing one isn't read as empty" with sce
   })
 }
 
+test "a storm that's entered in the wrong folder is refused" with scenarios {
+  with_lounge(() => {
+    expect run_command("sea 2025-03-02 5") == CommandResult {
+      exit_code: 3,
+      stderr: "lounge: can't use the logbook: \"lounge.json\": no such file or folder\n",
+    }
+
+    expect read_file("lounge.json") is none
+  })
+}
+
+test "show and board say so when they start a logbook" with scenarios {
+  (entry, reply) = each(
+    ("show Piano", "Piano (any sea)"),
+    (
+      "board Miami --people 9 --on 2025-03-01 --until 2025-03-08",
+      "Miami  9  boards 2025-03-01, leaves 2025-03-08",
+    ),
+  )
+
+  with_lounge(() => {
+    expect_refusal("show Piano --replace", "there's no show called Piano")
+    expect lounge(entry) == "Started a new logbook.\n{reply}"
+
+    // An empty logbook has still been started.
+    write_file("aft.json", `{}`)
+    expect lounge("--logbook aft.json {entry}") == reply
+  })
+}
+
 test "a damaged logbook is never overwritten" with scenarios {
   damaged = each("", `{"shows":`, `{"unknown":1}`, `{"shows":{"Piano":{"max_sea":-1}}}`)
   with_lounge(() => {
