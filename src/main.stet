@@ -62,6 +62,12 @@ fn run(command: Command, path: Path) -> Text {
     storage.update never called
   }
 
+  // Only `show` and `board` start a logbook.
+  claim before storage.encode(_) {
+    command is :show(_, _) | :board(_, _)
+      or (last storage.decode(saved) returned _ and saved is not none)
+  }
+
   // Only `played` depends on today's date.
   claim if command is not :played(_, _, _) { local_date never called }
 

@@ -617,9 +617,24 @@ test "each logbook stands alone, and a missing one isn't read as empty" with sce
   })
 }
 
-test "a storm that's entered in the wrong folder is refused" with scenarios {
+test "an entry that's made in the wrong folder is refused" with scenarios {
+  entry = each(
+    "sea 2025-03-02 5",
+    "available 2025-03-02 Ana",
+    "unavailable 2025-03-02 Ana",
+    "retire Piano",
+    "leave Miami 2025-03-02",
+    "rejoin Miami --on 2025-03-02 --until 2025-03-03",
+    "split Miami Overland --people 1",
+    "remove-group Miami",
+    "played 2025-03-02 Piano",
+    "cancel 2025-03-02",
+    "forget 2025-03-02",
+    "print 2025-03-02",
+  )
+
   with_lounge(() => {
-    expect run_command("sea 2025-03-02 5") == CommandResult {
+    expect run_command(entry) == CommandResult {
       exit_code: 3,
       stderr: "lounge: can't use the logbook: \"lounge.json\": no such file or folder\n",
     }
