@@ -3,7 +3,6 @@
 ## Open questions
 - **Does correcting an older logbook's evening bring it under the rule for corrections?** Not for the shows that it already lists, since the songs that they first had are still unknown. A show that the correction adds is covered, and so is the whole evening after `forget` or `cancel`. The alternative is to hold each show to the songs of its first correction.
 - **After `show --replace`, whose performers and limit does a printed evening need?** The new version's, though it keeps its printed songs. So a printed duet stays on the bill when its second singer is written out of the show. The alternative is to hold the evening to what it needed when it was printed.
-- **Should starting a logbook take a command of its own?** An entry starts one if there's none, so a storm that's entered in the wrong folder never reaches the real logbook.
 - **Are "Don't Stop" and "Don’t Stop" one song?** They're two, since punctuation counts in a name. Hearing one doesn't make the other a repeat.
 
 ## Rules that must always hold
@@ -16,6 +15,7 @@
 7. Changing or retiring a show never changes what a correction records for an evening that already lists it, within the limit that README.md gives for older logbooks.
 8. An older logbook still opens, with the same counts.
 9. `--replace` never adds a show.
+10. Only `show` and `board` start a logbook.
 
 ## Other rules
 - A group is aboard for the evening of the day that it boards, and not for that of the day that it leaves.

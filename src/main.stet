@@ -72,10 +72,12 @@ fn run(command: Command, path: Path) -> Text {
   claim if command is not :played(_, _, _) { local_date never called }
 
   match command {
-    :show(name, options) => update(path, (edit book) => shows.add(edit book, name, options))
+    :show(name, options) =>
+      update(path, may_start: true, (edit book) => shows.add(edit book, name, options))
     :retire(name) => update(path, (edit book) => shows.retire(edit book, name))
     :shows => shows.list(load(path))
-    :board(name, options) => update(path, (edit book) => groups.board(edit book, name, options))
+    :board(name, options) =>
+      update(path, may_start: true, (edit book) => groups.board(edit book, name, options))
     :leave(name, date) => update(path, (edit book) => groups.leave(edit book, name, date))
     :rejoin(name, options) => update(path, (edit book) => groups.rejoin(edit book, name, options))
     :split(name, part, options) =>
@@ -100,8 +102,12 @@ fn run(command: Command, path: Path) -> Text {
   }
 }
 
-fn update<E>(path: Path, command: pure fn(edit Logbook) -> Text fails E) -> Text {
-  storage.update(path, (edit book) => plans.with_warnings(edit book, command))
+fn update<E>(
+  path: Path,
+  may_start: Bool = false,
+  command: pure fn(edit Logbook) -> Text fails E,
+) -> Text {
+  storage.update(path, may_start, (edit book) => plans.with_warnings(edit book, command))
 }
 
 fn report_error(exit_code: u8, message: Str) -> u8 {

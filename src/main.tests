@@ -721,7 +721,7 @@ test "whatever fails, the logbook is the old one or the new one" with scenarios 
 }
 
 test "a new logbook is saved whole or not at all" with scenarios {
-  with_lounge(() => check_all_or_nothing("sea 2025-03-01 2", reads: ["possible 2025-03-01"]))
+  with_lounge(() => check_all_or_nothing("show Piano", reads: ["shows"]))
 }
 
 test "two commands that both start a logbook lose nothing" with scenarios {
