@@ -96,6 +96,35 @@ test "a pasted name is the one that it looks like" with scenarios {
   })
 }
 
+test "a song is the same one with a straight or a curly apostrophe" with scenarios {
+  with_lounge(() => {
+    expect lounge(`show "Rock Night" -s "Don't Stop" -s "Don’t Stop" -s "Dont Stop"`) == """
+      Started a new logbook.
+      Rock Night (any sea)
+        Songs: Don't Stop, Dont Stop
+      """
+
+    lounge(`show Piano -s "Don’t Stop"`)
+    lounge("board Miami --people 1200 --on 2025-03-01 --until 2025-03-08")
+    lounge(`played 2025-03-01 "Rock Night"`)
+    expect lounge("seen 2025-03-02").ends_with("Piano             0\n  Don't Stop  1,200  Miami")
+  })
+}
+
+test "names that were saved apart by their quotes stay apart, even in one entry" with scenarios {
+  with_lounge(() => {
+    write_file(
+      "lounge.json",
+      `{"shows":{"Rock":{"songs":["Don't","Don’t"],"performers":["O'Neil","O’Neil"]}}}`,
+    )
+
+    expect play("Rock") == "Rock (Don't, Don’t)"
+    expect play(`Rock --skip "Don’t"`) == "Rock (Don't)"
+    expect lounge(`unavailable 2025-03-02 "o'neil" "o’neil"`)
+      == "Unavailable on 2025-03-02: O'Neil, O’Neil"
+  })
+}
+
 test "nothing can be given a name that can't be seen" with scenarios {
   arguments = each(
     "show \u{200b}",
