@@ -94,5 +94,41 @@ test "names that read the same are one name" (hidden: [Hidden; 7], spaces: [Spac
   expect Speller([]).spell_all(["Café Song", pasted, "CaféSong"]) == ["Café Song", "CaféSong"]
 }
 
+table Quote    | text: Str | is_double: Bool {
+  single       | "'"       | false
+  left_single  | "‘"       | false
+  right_single | "’"       | false
+  double       | `"`       | true
+  left_double  | "“"       | true
+  right_double | "”"       | true
+}
+
+test "quotes match whichever way they curl, and other punctuation counts" {
+  (a, b) = (each(Quote.all), each(Quote.all))
+  first = "Rock {a.text}n{a.text} Roll"
+  second = "ROCK {b.text}n{a.text} Roll"
+  are_alike = a.is_double == b.is_double
+  expect Speller([first]).spell(second) == if are_alike { first } else { second }
+  expect Speller([]).spell_all([first, second]) == if are_alike { [first] } else { [first, second] }
+
+  other = first.replace(a.text, each("", "`", "´", "′", "„", ",", "''"))
+  expect Speller([first]).spell(other) == other
+}
+
+data Variant { quote: Quote, space: Space, hidden: Hidden }
+
+fn Variant.name(self) -> Name { "Don{@quote.text}t{@space.text}Stop{@hidden.text}" }
+
+test "names that were saved apart stay apart, however alike they look" (variants: List<Variant>) {
+  saved = Set.of(variants.map(variant => variant.name())).keys()
+  expect Speller(saved).spell_all(saved + saved) == saved
+}
+
+test "a name's quotes choose between two that were saved apart" {
+  saved: List<Name> = ["Don't Stop", "Don’t Stop"]
+  name = each(saved)
+  expect Speller(saved).spell(name.replace(" ", each(Space.all).text)) == name
+}
+
 expect Speller(["Ana"]).spell_all(["Bo", "ana", "BO"]) == ["Bo", "Ana"]
 expect not is_name(each("", " ", "a\nb", "\u{1b}[0m"))
