@@ -3,7 +3,6 @@
 ## Open questions
 - **Does correcting an older logbook's evening bring it under the rule for corrections?** Not for the shows that it already lists, since the songs that they first had are still unknown. A show that the correction adds is covered, and so is the whole evening after `forget` or `cancel`. The alternative is to hold each show to the songs of its first correction.
 - **After `show --replace`, whose performers and limit does a printed evening need?** The new version's, though it keeps its printed songs. So a printed duet stays on the bill when its second singer is written out of the show. The alternative is to hold the evening to what it needed when it was printed.
-- **Are "Don't Stop" and "Don’t Stop" one song?** They're two, since punctuation counts in a name. Hearing one doesn't make the other a repeat.
 
 ## Rules that must always hold
 1. A passenger counts as recognizing a show or a song exactly when they're aboard that evening, and were aboard on an earlier evening when it played. Nobody counts twice.
@@ -25,7 +24,8 @@
 - Nothing is assumed of seas or performers that haven't been entered. A performer is unavailable until entered, and without a sea entry only a show with no limit is chosen.
 - A performer whose entries end may just not be entered yet, so no fresh show is held back to cover for them until `unavailable` says so.
 - Seas exactly at a show's limit are within it. Heights have at most two decimal places.
-- Names ignore case, invisible characters and the spaces around them, and keep their first spelling. Any run of spaces inside one counts as one space. Songs with one name are one song, in any show.
+- Names ignore case, invisible characters and the spaces around them, and keep their first spelling. Any run of spaces inside one counts as one space. ‘ and ’ match ', and “ and ” match ", but other punctuation counts. Songs with one name are one song, in any show.
+- Look-alike names that a logbook already has apart stay apart, and a typed name means the one that it's closest to.
 - A performer who's in no show is refused, as a likely misspelling. So is `show --replace` for a name that isn't in the repertoire, even a retired show's.
 - `played` refuses a date after today's on this computer. Nothing else reads the clock.
 - For a show that's new to an evening's record, `played` takes the songs that were printed for that show and evening, or else the show's present ones. Changing or retiring the show later doesn't change the record.

@@ -17,22 +17,36 @@ fn look(name: Str) -> Text {
   unicode.name_key(unicode.words(visible).join(" "))
 }
 
+// The same, with its curly quotes made straight.
+fn plain_look(name: Str) -> Text {
+  look(name).replace("‘", "'").replace("’", "'").replace("“", `"`).replace("”", `"`)
+}
+
 // Gives each typed name the spelling that the logbook already has for it. Every name passes through
 // here on its way in, so the rest of the program can compare names with `==`.
-pub type Speller { by_key: Map<Text, Name>, by_look: Map<Text, Name> }
+pub type Speller {
+  by_key: Map<Text, Name>,
+  by_look: Map<Text, Name>,
+  by_plain_look: Map<Text, Name>,
+}
 
 pub fn Speller.new(known: [Name]) -> Speller {
   distinct_names = Set.of(known).keys()
   Speller {
     by_key: Map.of(distinct_names, name => (unicode.name_key(name), name)),
     by_look: Map.of(distinct_names, name => (look(name), name)),
+    by_plain_look: Map.of(distinct_names, name => (plain_look(name), name)),
   }
 }
 
 // A logbook may already hold two names that look alike, so the closer match comes first.
-pub fn Speller.spell(self, typed: Name) -> Name {
-  @by_key.get(unicode.name_key(typed)) else @by_look.get(look(typed)) else unicode.trim(typed)
+fn Speller.find(self, typed: Name) -> Name? {
+  @by_key.get(unicode.name_key(typed))
+    else @by_look.get(look(typed))
+    else @by_plain_look.get(plain_look(typed))
 }
+
+pub fn Speller.spell(self, typed: Name) -> Name { @find(typed) else unicode.trim(typed) }
 
 // A name that's typed twice is kept once.
 pub fn Speller.spell_all(self, typed: [Name]) -> List<Name> {
@@ -42,18 +56,32 @@ pub fn Speller.spell_all(self, typed: [Name]) -> List<Name> {
   }
 
   claim every name in typed {
-    any alike in typed { look(alike) == look(name) and result.has(@spell(alike)) }
+    any alike in typed {
+      plain_look(alike) == plain_look(name) and result.has(@spell(alike))
+    }
   }
 
-  var keys = Set<Text>(), spelled = List<Name>()
+  // A name that the logbook has is never left out for one that looks like it.
+  claim every name in typed {
+    if @find(name) is some(known) { result.has(known) }
+  }
+
+  var looks = Set<Text>(), spelled = List<Name>()
   for at, name in typed {
-    invariant every key in keys {
-      any alike in typed { look(alike) == key and spelled.has(@spell(alike)) }
+    invariant every key in looks {
+      any alike in typed { plain_look(alike) == key and spelled.has(@spell(alike)) }
     }
 
-    invariant every done in typed[..at] { keys.has(look(done)) }
+    invariant every done in typed[..at] { looks.has(plain_look(done)) }
+    invariant every done in typed[..at] {
+      if @find(done) is some(known) { spelled.has(known) }
+    }
 
-    if keys.add(look(name)) { spelled.push(@spell(name)) }
+    if looks.add(plain_look(name)) {
+      spelled.push(@spell(name))
+    } else if @find(name) is some(known) {
+      spelled.push_unique(known)
+    }
   }
 
   spelled
