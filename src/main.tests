@@ -569,6 +569,68 @@ test "a printed evening that becomes impossible is reported at once, and replace
   })
 }
 
+// Revue is the only show, and is printed for the 3rd.
+fn print_revue() {
+  lounge("show Revue -s Memory -s Cabaret -s Duet -p Ana -p Bo --max-sea 2.5")
+  lounge("board Miami --people 1200 --on 2025-03-01 --until 2025-03-08")
+  lounge("sea 2025-03-01..2025-03-07 1")
+  lounge("available 2025-03-01..2025-03-07 Ana Bo")
+  lounge("print 2025-03-03")
+}
+
+const lost_duet = "Revue was printed for 2025-03-03 with songs that it no longer has: Memory, Duet."
+
+test "a printed evening keeps the songs that its show has lost, with a warning" with scenarios {
+  with_lounge(() => {
+    print_revue()
+    lounge("played 2025-03-01 Revue")
+    expect lounge("show Revue --replace -s Imagine -s Cabaret -p Ana --max-sea 2.5") == """
+      Revue (seas up to 2.5 m)
+        Performers: Ana
+        Songs: Imagine, Cabaret
+      {lost_duet}
+      """
+
+    // An entry doesn't repeat a warning.
+    expect lounge("played 2025-03-01 Revue --skip Cabaret") == """
+      2025-03-01: played Revue (Memory, Duet)
+      This replaces: played Revue (Memory, Cabaret, Duet)
+      """
+
+    expect lounge("{each("plan", "print")} 2025-03-03") == """
+      Evening         Aboard  Status   Program     Seen  Expected
+      Mon 2025-03-03   1,200  printed  Revue      1,200     1,200
+                                         Memory   1,200     1,200
+                                         Cabaret      0         0
+                                         Duet     1,200     1,200
+
+      {lost_duet}
+      """
+  })
+}
+
+test "lost songs are reported while their evening can play, in date order with those that can't"
+    with scenarios {
+  with_lounge(() => {
+    print_revue()
+    lounge("print 2025-03-02..2025-03-04")
+    lounge("sea 2025-03-02..2025-03-04 2")
+    lounge("sea 2025-03-03 1")
+    too_rough = "but can't play: seas of 2 m are over its limit of 1 m."
+    expect lounge("show Revue --replace -s CABARET --max-sea 1").lines()[2..] == [
+      "Revue was printed for 2025-03-02, {too_rough}",
+      lost_duet,
+      "Revue was printed for 2025-03-04, {too_rough}",
+    ]
+
+    lounge("sea 2025-03-03 2")
+    expect lounge("sea 2025-03-03 1") == "Seas on 2025-03-03: 1 m\n{lost_duet}"
+    lounge("cancel 2025-03-03")
+    expect not lounge("plan 2025-03-03").contains(lost_duet)
+    expect lounge("forget 2025-03-03").ends_with(lost_duet)
+  })
+}
+
 test "a printed show comes back if the seas ease before its evening is printed again"
     with scenarios {
   with_lounge(() => {
