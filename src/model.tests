@@ -112,7 +112,7 @@ fn expect_refusal(command: Str) {
 }
 
 pub fn Model.apply(edit self, step: Step) {
-  were_impossible = @impossible_days()
+  known = @warnings()
   @reply = ""
   match step {
     :board(on, nights, people) => @board(on, on + nights, people)
@@ -154,18 +154,26 @@ pub fn Model.apply(edit self, step: Step) {
     :print(days) => @print(days.list())
   }
 
-  // The director is told at once of each printed evening that the step has made impossible. One
-  // that already was is mentioned again only if the reason may have changed.
-  warned = warned_dates(@reply)
-  for day in @impossible_days() { expect were_impossible.has(day) or warned.has(date(day)) }
-  expect warned.all(warning => @impossible_days().any(day => date(day) == warning))
-  if step is :board(_, _, _) | :played(_, _, _, _, _) | :cancel(_) { expect warned.is_empty() }
+  // The director is told at once of each warning that the step has made new.
+  expect read_warnings(@reply) == @warnings().filter(warning => not known.has(warning))
 }
 
 fn Model.enter(edit self, command: Str) { @reply = lounge(command) }
 
-fn Model.impossible_days(self) -> List<Int> {
-  @printed.keys().filter(day => not @performed.has(day) and @standing(day) is none).sorted()
+fn Model.warnings(self) -> List<Text> {
+  @printed.keys().filter(day => not @performed.has(day)).sorted().filter_map(day => @warning(day))
+}
+
+fn Model.warning(self, day: Int) -> Text? {
+  billing = @printed[day]
+  start = "{billing.act.name} was printed for {date(day)}"
+  if @hindrance(billing.act, day) is some(reason) { return "{start}, but can't play: {reason}." }
+  lost = billing.items.filter(item => not @items(billing.act).has(item))
+  if lost.is_empty() {
+    none
+  } else {
+    "{start} with songs that it no longer has: {lost.join(", ")}."
+  }
 }
 
 // Returns a passenger of a group, or of an unknown one if there are none.
@@ -298,6 +306,7 @@ fn Model.unlist(edit self, day: Int, except: [Act]) {
 fn Model.print(edit self, days: [Int]) {
   drafted = @check_plan(days)
   report = lounge("print {dates(days)}")
+  expect read_warnings(report) == @warnings()
   for day in days {
     if @performed.has(day) { continue }
     if drafted.get(day) is some(billing) {
@@ -331,7 +340,7 @@ fn Model.check_plan(self, days: [Int]) -> Map<Int, Billing> {
   saved = read_file("lounge.json")
   report = lounge("plan {dates(days)}")
   expect read_file("lounge.json") == saved
-  expect warned_dates(report) == @impossible_days().map(day => date(day))
+  expect read_warnings(report) == @warnings()
 
   unrecorded = @printed.keys().filter(day => day < days[0] and @standing(day) is not none).sorted()
   reminder = report.cut_text("counted only as expected: ").1 else ".\n"
@@ -386,13 +395,17 @@ fn Model.items(self, act: Act) -> List<Text> {
   "{act.name} {@repertoire[act].songs_of.songs}".words().map(word => "{word}")
 }
 
-fn Model.can_play(self, act: Act, day: Int) -> Bool {
-  needs = @repertoire.get(act)?.needs_of else return false
-  if needs.max_sea is some(limit) and not (@seas.get(day) is some(sea) and sea <= limit) {
-    return false
+fn Model.can_play(self, act: Act, day: Int) -> Bool { @hindrance(act, day) is none }
+
+fn Model.hindrance(self, act: Act, day: Int) -> Text? {
+  needs = @repertoire.get(act)?.needs_of else return "it's out of the repertoire"
+  for performer in needs.performers.words() {
+    if not @available.has((day, performer)) { return "{performer} isn't available" }
   }
 
-  needs.performers.words().all(performer => @available.has((day, performer)))
+  limit = try needs.max_sea
+  sea = @seas.get(day) else return "the seas haven't been entered"
+  if sea <= limit { none } else { "seas of {sea} m are over its limit of {limit} m" }
 }
 
 fn Model.aboard(self, day: Int) -> Int {
@@ -457,6 +470,6 @@ fn read_report(report: Str) -> List<Evening> {
   evenings
 }
 
-fn warned_dates(reply: Str) -> List<Text> {
-  reply.lines().filter_map(line => "{(try line.cut_text(" was printed for ").1).cut(',').0}")
+fn read_warnings(reply: Str) -> List<Text> {
+  reply.lines().filter(line => line.contains(" was printed for ")).map(line => "{line}")
 }
