@@ -2,7 +2,6 @@
 
 ## Open questions
 - **Does correcting an older logbook's evening bring it under the rule for corrections?** Not for the shows that it already lists, since the songs that they first had are still unknown. A show that the correction adds is covered, and so is the whole evening after `forget` or `cancel`. The alternative is to hold each show to the songs of its first correction.
-- **After `show --replace`, whose performers and limit does a printed evening need?** The new version's, though it keeps its printed songs. So a printed duet stays on the bill when its second singer is written out of the show. The alternative is to hold the evening to what it needed when it was printed.
 
 ## Rules that must always hold
 1. A passenger counts as recognizing a show or a song exactly when they're aboard that evening, and were aboard on an earlier evening when it played. Nobody counts twice.
@@ -15,6 +14,7 @@
 8. An older logbook still opens, with the same counts.
 9. `--replace` never adds a show.
 10. Only `show` and `board` start a logbook.
+11. An entry that leaves a printed evening impossible says so at once.
 
 ## Other rules
 - A group is aboard for the evening of the day that it boards, and not for that of the day that it leaves.
@@ -32,6 +32,8 @@
 - Apart from corrections, `retire` and `show --replace` apply to every evening, even a past one. So a retired show has to be added again before `played` takes it for another evening, unless it was printed for that one. And printing a past, unrecorded evening again replaces a show that has since been retired.
 - A canceled evening stays dark until `forget` or `played`. To get another show instead, enter what stops the first.
 - An evening with nobody aboard gets no show, unless one is already printed.
+- After `show --replace`, a printed evening keeps its songs, and is judged by the show's present performers and limit.
+- Each printed, unrecorded evening has at most one warning: that it can't play, or else which of its songs its show has lost, in their printed order. Warnings come in date order, after an entry that makes their line new and under every `plan` and `print`.
 - A printed show that has become impossible comes back if it's possible again before its evening is reprinted.
 - `print` leaves a played or canceled evening alone, so its printed show is still there after `forget`.
 - An evening that was printed with no show isn't held, and can be filled later.

@@ -536,6 +536,8 @@ test "a printed evening holds when it becomes a repeat, or its show gets new son
       Mon 2025-03-03   1,500  printed  Broadway   1,200     1,200
                                          Memory   1,200     1,200
                                          Cabaret  1,200     1,200
+
+      Broadway was printed for 2025-03-03 with songs that it no longer has: Memory, Cabaret.
       """
 
     expect lounge("played 2025-03-03 Broadway") == "2025-03-03: played Broadway (Memory, Cabaret)"

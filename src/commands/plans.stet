@@ -7,6 +7,7 @@ import /src/exposure
 import /src/history { Item }
 import /src/logbook { Logbook, keeps_printed, only_printed_differs }
 import /src/planner { Night, Plan, follows_printed, is_expected }
+import /src/repertoire { Bill }
 import ./wording { explain }
 
 pub fn draft(book: Logbook, dates: Span) -> Text {
@@ -77,22 +78,35 @@ fn hold(edit book: Logbook, nights: [Night]) {
   }
 }
 
-// Runs a command, and adds a warning to its reply for each printed evening that it makes
-// impossible.
+// Runs a command, and adds to its reply each warning about a printed evening that it makes new.
 pub fn with_warnings<E>(
   edit book: Logbook,
   command: pure fn(edit Logbook) -> Text fails E,
 ) -> Text {
   known = Set.of(warnings(book))
   reply = command(edit book)
-  reply + warnings(book).filter(warning => not known.has(warning)).join("")
+  reply + warnings(book).filter(line => not known.has(line)).join("")
 }
 
 fn warnings(book: Logbook) -> List<Text> {
-  book.pending_dates().filter_map(date => {
-    show = book.printed[date].show
-    "{show} was printed for {date}, but can't play: {explain(try book.obstacle(show, date))}.\n"
-  })
+  book.pending_dates().filter_map(date => warning(book, book.printed[date], date))
+}
+
+fn warning(book: Logbook, bill: Bill, date: Date) -> Text? {
+  // There's no warning just when the evening can go ahead as it was printed.
+  claim (result is none)
+    == (book.can_play(bill.show, date)
+      and every song in bill.songs { book.shows[bill.show].songs.has(song) })
+
+  printed = "{bill.show} was printed for {date}"
+  if book.obstacle(bill.show, date) is some(why) {
+    return "{printed}, but can't play: {explain(why)}.\n"
+  }
+
+  present = book.shows[bill.show].songs
+  lost = bill.songs.filter(song => not present.has(song))
+  if lost.is_empty() { return none }
+  "{printed} with songs that it no longer has: {lost.join(", ")}.\n"
 }
 
 fn footnotes(book: Logbook, dates: Span) -> Text {
