@@ -23,6 +23,9 @@ claim never uses files except [files.read, storage.update]
 claim never uses Logbook.print except [plans.print]
 claim never uses Clock.now except [local_date]
 
+// No command saves without looking for warnings.
+claim before storage.encode(_) { plans.with_warnings returned _ }
+
 // Chooses a cruise lounge's nightly shows, so that few passengers sit through a repeat.
 // A DATE is written as 2025-03-01. DATES is one of those, or a range such as
 // 2025-03-01..2025-03-07.

@@ -580,6 +580,18 @@ fn print_revue() {
   lounge("print 2025-03-03")
 }
 
+test "forget warns at once of a printed evening that it brings back impossible" with scenarios {
+  with_lounge(() => {
+    print_revue()
+    lounge("cancel 2025-03-03")
+    expect lounge("sea 2025-03-03 5") == "Seas on 2025-03-03: 5 m"
+    expect lounge("forget 2025-03-03") == """
+      2025-03-03 is no longer recorded as: canceled
+      Revue was printed for 2025-03-03, but can't play: seas of 5 m are over its limit of 2.5 m.
+      """
+  })
+}
+
 const lost_duet = "Revue was printed for 2025-03-03 with songs that it no longer has: Memory, Duet."
 
 test "a printed evening keeps the songs that its show has lost, with a warning" with scenarios {
