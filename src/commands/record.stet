@@ -4,7 +4,7 @@ import time { Date }
 import unicode
 import /src/exposure
 import /src/history { Item, Outcome, Program }
-import /src/logbook { Logbook, only_history_differs }
+import /src/logbook { Logbook, only_history_differs, only_shows_differ }
 import /src/names { Name, NewName }
 import ./shows
 import ./wording { Refusal }
@@ -101,8 +101,27 @@ pub fn played(
 
 // An older record's first songs aren't known, and its show's present ones mustn't pass for them.
 fn songs_to_keep(book: Logbook, date: Date, show_names: [Name]) -> Map<Name, List<Name>> {
+  claim if are_known(book, date, show_names, []) { succeeds }
+  claim if succeeds {
+    every show: Name {
+      if show_names.has(show) and not is_older_record(book, show, date) {
+        result.get(show) == announced(book, show, date)
+      } else {
+        not result.has(show)
+      }
+    }
+  }
+
   var kept = Map<Name, List<Name>>()
-  for show in show_names {
+  for at, show in show_names {
+    invariant every other: Name {
+      if show_names[..at].has(other) and not is_older_record(book, other, date) {
+        kept.get(other) == announced(book, other, date)
+      } else {
+        not kept.has(other)
+      }
+    }
+
     if not is_older_record(book, show, date) { kept[show] = billed_songs(book, show, date) }
   }
 
@@ -150,6 +169,27 @@ fn billed_songs(book: Logbook, show: Name, date: Date) -> List<Name> {
   if book.printed.get(date) is some(bill) and bill.show == show { return bill.songs }
   present = book.shows.get(show) else fail shows.unknown(show)
   present.songs
+}
+
+// Whatever becomes of the repertoire, a correction is accepted or refused alike, and has the same
+// songs.
+pub proof fn correction_ignores_repertoire(
+  was: Logbook,
+  now: Logbook,
+  date: Date,
+  show_names: [Name],
+  skipped: [Name],
+  added: [Name],
+) {
+  require only_shows_differ(was, now)
+  require every show in show_names { first_recorded(was, show, date) is not none }
+  claim are_known(was, date, show_names, skipped) == are_known(now, date, show_names, skipped)
+  claim if are_known(was, date, show_names, skipped) {
+    every song: Name {
+      songs_sung(was, date, show_names, skipped, added).has(song)
+        == songs_sung(now, date, show_names, skipped, added).has(song)
+    }
+  }
 }
 
 pub fn cancel(edit book: Logbook, date: Date) -> Text {
