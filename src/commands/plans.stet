@@ -103,7 +103,7 @@ fn warning(book: Logbook, bill: Bill, date: Date) -> Text? {
     return "{printed}, but can't play: {explain(why)}.\n"
   }
 
-  present = book.shows[bill.show].songs
+  present = Set.of(book.shows[bill.show].songs)
   lost = bill.songs.filter(song => not present.has(song))
   if lost.is_empty() { return none }
   "{printed} with songs that it no longer has: {lost.join(", ")}.\n"
