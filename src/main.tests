@@ -767,6 +767,22 @@ test "show and board say so when they start a logbook" with scenarios {
   })
 }
 
+test "a logbook from before records kept their first songs has the same counts" with scenarios {
+  with_lounge(() => {
+    write_file(
+      "lounge.json",
+      `{"shows":{"Rock":{"songs":["Don't","Don’t"],"performers":[]}},`
+        + `"groups":{"Miami":{"people":9,"stays":[{"boards":"2025-03-01","leaves":"2025-03-08"}]}},`
+        + `"conditions":{"seas":[],"performers":[]},"printed":{},`
+        + `"history":{"2025-03-01":{"played":{"shows":["Rock"],"songs":["Don’t"]}}}}`,
+    )
+
+    expect seen_counts("2025-03-02") == "9 0 9"
+    lounge("sea 2025-03-02 1")  // This saves it in today's form.
+    expect seen_counts("2025-03-02") == "9 0 9"
+  })
+}
+
 test "a damaged logbook is never overwritten" with scenarios {
   damaged = each("", `{"shows":`, `{"unknown":1}`, `{"shows":{"Piano":{"max_sea":-1}}}`)
   with_lounge(() => {
