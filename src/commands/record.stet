@@ -31,6 +31,11 @@ spec fn first_recorded(book: Logbook, show: Name, date: Date) -> List<Name>? {
 
 // The evening lists this show, but its record is from before its first songs were kept.
 fn is_older_record(book: Logbook, show: Name, date: Date) -> Bool {
+  claim result
+    == (first_recorded(book, show, date) is none
+      and book.history.get(date) is some(:played(listed))
+      and listed.has(:show(show)))
+
   book.history.get(date) is some(:played(program))
     and program.shows.has(show)
     and not program.billed.has(show)
