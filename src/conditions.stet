@@ -107,3 +107,7 @@ pub spec fn Conditions.has_performers(self, show: Show, date: Date) -> Bool {
 pub spec fn Conditions.is_calm_enough(self, show: Show, date: Date) -> Bool {
   if show.max_sea is some(limit) { @sea(date) is some(sea) and sea <= limit } else { true }
 }
+
+pub spec fn Conditions.is_too_rough(self, show: Show, date: Date) -> Bool {
+  show.max_sea is some(limit) and @sea(date) is some(sea) and sea > limit
+}

@@ -66,6 +66,13 @@ pub spec fn Logbook.can_play(self, name: Name, date: Date) -> Bool {
     and @conditions.is_calm_enough(show, date)
 }
 
+// Nothing stops the show, unless it's seas that aren't entered yet.
+pub spec fn Logbook.may_play(self, name: Name, date: Date) -> Bool {
+  @shows.get(name) is some(show)
+    and @conditions.has_performers(show, date)
+    and not @conditions.is_too_rough(show, date)
+}
+
 // Returns the evening's printed show, unless that has become impossible.
 pub fn Logbook.standing_bill(self, date: Date) -> Bill? {
   claim result

@@ -689,6 +689,80 @@ test "a plan avoids the shows that are printed before it and after it" with scen
   })
 }
 
+test "assumed seas allow a show with a limit, but only with a standby" with scenarios {
+  with_lounge(() => {
+    lounge("show Revue -s Duet -p Ana --max-sea 2.5")
+    lounge("show Aerial -p Dee --max-sea 1.5")
+    lounge("show Magic -p Eve --max-sea 4")
+    lounge("show Quiz -p Cy")
+    lounge("show Piano -s Imagine -p Bo")
+    lounge("board Miami --people 1200 --on 2025-03-01 --until 2025-03-06")
+    lounge("sea 2025-03-05 3")
+    lounge("available 2025-03-02 Ana Bo Cy")
+    lounge("available 2025-03-03 Dee Bo Cy")
+    lounge("available 2025-03-04..2025-03-05 Eve")
+    lounge("played 2025-03-01 Quiz Piano")
+    expect lounge("plan 2025-03-02..2025-03-05 --assume-sea 1.5") == """
+      Evening         Aboard  Status            Program     Seen  Expected
+      Sun 2025-03-02   1,200  draft             Revue          0         0
+                                                  Duet         0         0
+                              standby           Quiz       1,200     1,200
+      Mon 2025-03-03   1,200  draft             Aerial         0         0
+                              standby           Piano      1,200     1,200
+                                                  Imagine  1,200     1,200
+      Tue 2025-03-04   1,200  nothing can play
+      Wed 2025-03-05   1,200  draft             Magic          0         0
+      """
+
+    expect not lounge("plan 2025-03-03 --assume-sea 1.51").contains("Aerial")
+    expect not lounge("plan 2025-03-02..2025-03-05").contains("standby")
+
+    // Entered seas count, whatever is assumed.
+    lounge("sea 2025-03-03 2")
+    expect not lounge("plan 2025-03-03 --assume-sea 1.5").contains("Aerial")
+    lounge("sea 2025-03-03 1")
+    expect lounge("plan 2025-03-03 --assume-sea 9").ends_with("draft   Aerial      0         0")
+  })
+}
+
+// Returns each show that a report lists, after its status.
+fn lineups(arguments: Str) -> Text {
+  rows = lounge(arguments).cut_text("\n\n").0.lines()[1..].map(line => line.words().list())
+  rows
+    .filter(cells => cells.size > 3)
+    .map(cells => cells[cells.size - 4..cells.size - 2].join(" "))
+    .join(", ")
+}
+
+// Everyone has seen the three shows that have no limit. Each evening from the 2nd to the 4th has
+// one fresh show, and no seas are entered.
+fn see_every_standby() {
+  for at, show in ["Revue", "Aerial", "Magic"] {
+    lounge("show {show} -p {show}Cast --max-sea 2")
+    lounge("available {march(2 + at)} {show}Cast")
+  }
+
+  for show in ["Quiz", "Piano", "Comedy"] { lounge("show {show}") }
+  lounge("board Miami --people 9 --on 2025-03-01 --until 2025-03-05")
+  lounge("played 2025-03-01 Quiz Piano Comedy")
+}
+
+test "standbys that tie take turns, but one with a lower Expected goes first" with scenarios {
+  with_lounge(() => {
+    see_every_standby()
+    expect lineups("plan 2025-03-02..2025-03-04 --assume-sea 2")
+      == "draft Revue, standby Quiz, draft Aerial, standby Piano, draft Magic, standby Quiz"
+
+    // Nassau knows Comedy's song but not the show, and a standby goes by its show's count alone.
+    lounge("show Comedy --replace -s Encore")
+    lounge("board Nassau --people 5 --on 2025-02-28 --until 2025-03-01")
+    lounge("rejoin Nassau --on 2025-03-02 --until 2025-03-05")
+    lounge("played 2025-02-28 Quiz Piano --add Encore")
+    expect lineups("plan 2025-03-02..2025-03-04 --assume-sea 2")
+      == "draft Revue, standby Comedy, draft Aerial, standby Comedy, draft Magic, standby Comedy"
+  })
+}
+
 test "a value that makes no sense is rejected before anything is saved" with scenarios {
   with_lounge(() => {
     for arguments in [
@@ -698,6 +772,9 @@ test "a value that makes no sense is rejected before anything is saved" with sce
       "sea 2025-03-01 2.501",
       "sea 2025-03-02..2025-03-01 1",
       "available 2025-03-01",
+      "plan 2025-03-02 --assume-sea rough",
+      "plan 2025-03-02 --assume-sea -1",
+      "plan 2025-03-02 --assume-sea 2.501",
       "board Miami --people 0 --on 2025-03-01 --until 2025-03-08",
       "board Miami --people 1000001 --on 2025-03-01 --until 2025-03-08",
       "board Miami --people 9223372036854775807 --on 2025-03-01 --until 2025-03-08",

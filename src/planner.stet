@@ -3,8 +3,10 @@ import time { Date }
 import ./dates { Span }
 import ./history { History, Program }
 import ./logbook { Logbook }
-import ./repertoire { Bill }
+import ./names { Name }
+import ./repertoire { Bill, Meters }
 import ./search
+import ./standby
 
 // The search looks this many days ahead, however few were asked for, so that it can save a show for
 // a storm. Only the first days of its answer are kept, since the last ones had no such view.
@@ -13,21 +15,32 @@ const days_kept = 7
 
 pub data Night { date: Date, bill: Bill? }
 
-// `expected` is what the history will be if every evening goes ahead as planned.
-pub data Plan { nights: List<Night>, expected: History }
+// `expected` is what the history will be if every evening goes ahead as planned, so it has none of
+// the `standbys`.
+pub data Plan { nights: List<Night>, expected: History, standbys: Map<Date, Bill> }
 
-// A chosen show has its performers, and seas within its limit.
+// A chosen show has its performers, and no entered seas beyond its limit.
 spec fn is_possible(book: Logbook, night: Night) -> Bool {
-  if night.bill is some(bill) { book.can_play(bill.show, night.date) } else { true }
+  if night.bill is some(bill) { book.may_play(bill.show, night.date) } else { true }
+}
+
+// The show can play, or else it could in the assumed seas, and another can be its standby.
+spec fn is_eligible(book: Logbook, assumed_sea: Meters?, name: Name, date: Date) -> Bool {
+  book.can_play(name, date)
+    or (book.may_play(name, date)
+      and assumed_sea is some(height)
+      and book.shows.get(name)?.max_sea is some(limit)
+      and height <= limit
+      and any other, _ in book.shows { standby.qualifies(book, other, name, date) })
 }
 
 // An evening that was played or canceled isn't planned again, and no other audience goes without a
 // show that could play.
-spec fn is_filled_if_open(book: Logbook, night: Night) -> Bool {
+spec fn is_filled_if_open(book: Logbook, assumed_sea: Meters?, night: Night) -> Bool {
   if book.history.has(night.date) { return night.bill is none }
   night.bill is not none
     or (every _, group in book.groups { not group.is_aboard(night.date) })
-    or (every name, _ in book.shows { not book.can_play(name, night.date) })
+    or (every name, _ in book.shows { not is_eligible(book, assumed_sea, name, night.date) })
 }
 
 // A printed evening keeps its show and its songs for as long as that show can play.
@@ -43,19 +56,20 @@ spec fn keeps_history(book: Logbook, expected: History) -> Bool {
   every date, outcome in book.history { expected.get(date) == outcome }
 }
 
-// A show that's newly chosen has an audience, and its present songs.
-spec fn is_printed_or_current(book: Logbook, night: Night) -> Bool {
+// A show that's newly chosen is eligible, and has an audience and its present songs.
+spec fn is_printed_or_current(book: Logbook, assumed_sea: Meters?, night: Night) -> Bool {
   bill = night.bill else return true
   book.standing_bill(night.date) == bill
-    or (book.shows.get(bill.show)?.songs == bill.songs
+    or (is_eligible(book, assumed_sea, bill.show, night.date)
+      and book.shows.get(bill.show)?.songs == bill.songs
       and any _, group in book.groups { group.is_aboard(night.date) })
 }
 
-spec fn is_allowed(book: Logbook, night: Night) -> Bool {
+spec fn is_allowed(book: Logbook, assumed_sea: Meters?, night: Night) -> Bool {
   is_possible(book, night)
-    and is_filled_if_open(book, night)
+    and is_filled_if_open(book, assumed_sea, night)
     and follows_printed(book, night)
-    and is_printed_or_current(book, night)
+    and is_printed_or_current(book, assumed_sea, night)
 }
 
 // This show is expected to play on this evening. With no show, just what's recorded is expected.
@@ -76,12 +90,12 @@ spec fn is_expected_as_entered(book: Logbook, expected: History, date: Date) -> 
   )
 }
 
-pub fn plan(book: Logbook, dates: Span) -> Plan {
+pub fn plan(book: Logbook, dates: Span, assumed_sea: Meters? = none) -> Plan {
   claim result.nights.map(night => night.date) == dates.first.through(dates.last)
   claim every night in result.nights { is_possible(book, night) }
-  claim every night in result.nights { is_filled_if_open(book, night) }
+  claim every night in result.nights { is_filled_if_open(book, assumed_sea, night) }
   claim every night in result.nights { follows_printed(book, night) }
-  claim every night in result.nights { is_printed_or_current(book, night) }
+  claim every night in result.nights { is_printed_or_current(book, assumed_sea, night) }
   claim keeps_history(book, result.expected)
   claim every night in result.nights { is_expected(book, result.expected, night.date, night.bill) }
   claim every date: Date {
@@ -96,17 +110,17 @@ pub fn plan(book: Logbook, dates: Span) -> Plan {
     }
 
     prove every night in nights { night.date != date }
-    bills = candidates(book, date)
+    bills = candidates(book, assumed_sea, date)
     if bills.is_empty() {
       nights.push(Night { date, bill: none })
       continue
     }
 
     if not picks.has(date) {
-      picks = pick_from(evenings_ahead(date, book, expected), book, expected)
+      picks = pick_from(evenings_ahead(date, book, assumed_sea, expected), book, expected)
     }
 
-    if held_back(date, picks[date], book, expected) is some(fresher) {
+    if held_back(date, picks[date], book, assumed_sea, expected) is some(fresher) {
       // The later picks were made to follow the other show.
       picks = Map.of_pairs([(date, fresher)])
     }
@@ -116,7 +130,27 @@ pub fn plan(book: Logbook, dates: Span) -> Plan {
     expected[date] = :played(Program.of(bill))
   }
 
-  Plan { nights, expected }
+  standbys = standbys_for(nights, book, expected)
+  Plan { nights, expected, standbys }
+}
+
+// A standby adds nothing to what's expected, so these can wait until the shows are settled.
+fn standbys_for(nights: [Night], book: Logbook, expected: History) -> Map<Date, Bill> {
+  var standbys = Map<Date, Bill>()
+  for night in nights {
+    bill = night.bill else continue
+    if book.obstacle(bill.show, night.date) is none { continue }
+    previous = previous_standby(night.date, standbys)
+    if standby.choose(book, expected, bill.show, night.date, previous) is some(chosen) {
+      standbys[night.date] = chosen
+    }
+  }
+
+  standbys
+}
+
+fn previous_standby(date: Date, standbys: Map<Date, Bill>) -> Name? {
+  standbys.get(try date.plus_days(-1))?.show
 }
 
 fn with_printed_played(book: Logbook) -> History {
@@ -140,31 +174,49 @@ fn with_printed_played(book: Logbook) -> History {
   expected
 }
 
-fn candidates(book: Logbook, date: Date) -> List<Bill> {
-  claim every offered in result { is_allowed(book, Night { date, bill: offered }) }
-  claim if result.is_empty() { is_allowed(book, Night { date, bill: none }) }
+fn candidates(book: Logbook, assumed_sea: Meters?, date: Date) -> List<Bill> {
+  claim every offered in result { is_allowed(book, assumed_sea, Night { date, bill: offered }) }
+  claim if result.is_empty() { is_allowed(book, assumed_sea, Night { date, bill: none }) }
 
   if book.history.has(date) { return [] }
   if book.standing_bill(date) is some(bill) { return [bill] }
   if not book.has_audience(date) { return [] }
 
-  book.shows.filter_map((name, show) => if book.obstacle(name, date) is none {
+  book.shows.filter_map((name, show) => if can_choose(book, assumed_sea, name, date) {
     Bill { show: name, songs: show.songs }
   } else {
     none
   })
 }
 
+fn can_choose(book: Logbook, assumed_sea: Meters?, name: Name, date: Date) -> Bool {
+  claim result == is_eligible(book, assumed_sea, name, date)
+
+  obstacle = book.obstacle(name, date) else return true
+  obstacle is :unknown_sea
+    and assumed_sea is some(height)
+    and book.shows[name].max_sea is some(limit)
+    and height <= limit
+    and not standby.candidates(book, name, date).is_empty()
+}
+
 // A later evening looks short of shows while only some of its performers are entered, so the search
 // may save a fresh one for it. This returns the candidate that would be picked if tonight's
 // performers stayed on, if that's fresher than `pick`. It's no use to suppose so from the start,
 // since a guest's show could then be put off until they've gone.
-fn held_back(date: Date, pick: Int, book: Logbook, expected: History) -> Int? {
-  ahead = evenings_ahead(date, book, expected)
+fn held_back(
+  date: Date,
+  pick: Int,
+  book: Logbook,
+  assumed_sea: Meters?,
+  expected: History,
+) -> Int? {
+  ahead = evenings_ahead(date, book, assumed_sea, expected)
   dates = ahead.map(evening => evening.date)
   var supposed = copy book
   supposed.conditions.suppose_performers_stay(Span { first: date, last: dates[dates.size - 1] })
-  widened = evenings_ahead(date, supposed, expected).filter(evening => dates.has(evening.date))
+  widened =
+    evenings_ahead(date, supposed, assumed_sea, expected).filter(evening => dates.has(evening.date))
 
   options = ahead[0].options
   if widened == ahead or is_freshest(options[pick], options, date, book, expected) { return none }
@@ -211,7 +263,12 @@ fn pick_from(ahead: [search.Evening], book: Logbook, expected: History) -> Map<D
   picks
 }
 
-fn evenings_ahead(first: Date, book: Logbook, expected: History) -> List<search.Evening> {
+fn evenings_ahead(
+  first: Date,
+  book: Logbook,
+  assumed_sea: Meters?,
+  expected: History,
+) -> List<search.Evening> {
   var evenings = List<search.Evening>()
   for days in 0..days_searched {
     date = first.plus_days(days) else break
@@ -224,7 +281,7 @@ fn evenings_ahead(first: Date, book: Logbook, expected: History) -> List<search.
     // off forever, since the forecast moves on each day.
     if book.conditions.sea(date) is none and book.conditions.sea(first) is not none { continue }
 
-    options = candidates(book, date).map(bill => Program.of(bill))
+    options = candidates(book, assumed_sea, date).map(bill => Program.of(bill))
     if not options.is_empty() { evenings.push(search.Evening { date, options }) }
   }
 

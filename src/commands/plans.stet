@@ -1,17 +1,24 @@
 // The commands that plan evenings and print them.
+import cli
 import time { Date }
 import unicode
 import zone
 import /src/dates { Span }
 import /src/exposure
-import /src/history { Item }
+import /src/history { Item, Program }
 import /src/logbook { Logbook, keeps_printed, only_printed_differs }
 import /src/planner { Night, Plan, follows_printed, is_expected }
-import /src/repertoire { Bill }
+import /src/repertoire { Bill, Meters }
 import ./wording { explain }
 
-pub fn draft(book: Logbook, dates: Span) -> Text {
-  report(book, planner.plan(book, dates)) + footnotes(book, dates)
+pub data PlanOptions {
+  assumed_sea: Meters?,  // in unentered seas, allow shows with at least this limit, with a standby
+}
+
+pub PlanOptions is cli.Cli { assumed_sea as "--assume-sea METERS" }
+
+pub fn draft(book: Logbook, dates: Span, options: PlanOptions) -> Text {
+  report(book, planner.plan(book, dates, options.assumed_sea)) + footnotes(book, dates)
 }
 
 pub fn print(edit book: Logbook, dates: Span) -> Text {
@@ -131,18 +138,23 @@ fn report(book: Logbook, plan: Plan) -> Text {
       status(book, night),
     ]
 
-    if listed.lines.is_empty() { rows.push(heading) }
-    for at, line in listed.lines {
-      lead: List<Text> = if at == 0 { heading } else { List.filled(heading.size, "") }
-      rows.push(lead + cells(line))
-    }
+    rows += rows_under(heading, listed.lines)
+    if not listed.standby.is_empty() { rows += rows_under(["", "", "standby"], listed.standby) }
   }
 
   unicode.format_table(rows, [:left, :right, :left, :left, :right, :right])
 }
 
+fn rows_under(heading: List<Text>, lines: [Line]) -> List<List<Text>> {
+  if lines.is_empty() { return [heading] }
+  List.filled_by(lines.size, at => {
+    lead: List<Text> = if at == 0 { heading } else { List.filled(heading.size, "") }
+    lead + cells(lines[at])
+  })
+}
+
 // What a report says about one evening, before it's laid out.
-data Listing { aboard: Int, lines: List<Line> }
+data Listing { aboard: Int, lines: List<Line>, standby: List<Line> }
 data Line { item: Item, seen: Int, expected: Int }
 
 fn listing(book: Logbook, plan: Plan, date: Date) -> Listing {
@@ -154,26 +166,46 @@ fn listing(book: Logbook, plan: Plan, date: Date) -> Listing {
     result.lines.is_empty()
   }
 
-  claim every line in result.lines {
-    line.seen == exposure.count(everyone, book.history, line.item, date)
-      and line.expected == exposure.count(everyone, plan.expected, line.item, date)
+  claim if plan.standbys.get(date) is some(listed) {
+    result.standby.map(line => line.item) == Program.of(listed).items()
+  } else {
+    result.standby.is_empty()
   }
 
-  groups = book.groups.values()
+  claim every line in result.lines { has_counts(book, plan, date, line) }
+  claim every line in result.standby { has_counts(book, plan, date, line) }
+
   items: List<Item> = if plan.expected.get(date) is some(:played(program)) {
     program.items()
   } else {
     []
   }
 
-  Listing {
-    aboard: exposure.people_aboard(groups, date),
-    lines: items.map(item => Line {
-      item,
-      seen: exposure.count(groups, book.history, item, date),
-      expected: exposure.count(groups, plan.expected, item, date),
-    }),
+  standby_items: List<Item> = if plan.standbys.get(date) is some(bill) {
+    Program.of(bill).items()
+  } else {
+    []
   }
+
+  Listing {
+    aboard: exposure.people_aboard(book.groups.values(), date),
+    lines: counted(book, plan, date, items),
+    standby: counted(book, plan, date, standby_items),
+  }
+}
+
+spec fn has_counts(book: Logbook, plan: Plan, date: Date, line: Line) -> Bool {
+  line.seen == exposure.count(book.groups.values(), book.history, line.item, date)
+    and line.expected == exposure.count(book.groups.values(), plan.expected, line.item, date)
+}
+
+fn counted(book: Logbook, plan: Plan, date: Date, items: [Item]) -> List<Line> {
+  groups = book.groups.values()
+  items.map(item => Line {
+    item,
+    seen: exposure.count(groups, book.history, item, date),
+    expected: exposure.count(groups, plan.expected, item, date),
+  })
 }
 
 fn cells(line: Line) -> List<Text> {

@@ -1,0 +1,37 @@
+// Chooses the show that plays instead if an evening's first choice can't.
+import time { Date }
+import ./exposure
+import ./history { History }
+import ./logbook { Logbook }
+import ./names { Name }
+import ./repertoire { Bill }
+
+// Another show than the first choice, with no sea limit, that has its performers.
+pub spec fn qualifies(book: Logbook, name: Name, first: Name, date: Date) -> Bool {
+  name != first
+    and book.shows.get(name) is some(show)
+    and show.max_sea is none
+    and book.conditions.has_performers(show, date)
+}
+
+// The shows that could be this one's standby, in the repertoire's order.
+pub fn candidates(book: Logbook, first: Name, date: Date) -> List<Name> {
+  claim every name: Name { result.has(name) == qualifies(book, name, first, date) }
+
+  book.shows
+    .filter(
+      (name, show) => name != first and show.max_sea is none and book.obstacle(name, date) is none
+    )
+    .keys()
+}
+
+// `previous` is the standby of the evening before.
+pub fn choose(book: Logbook, expected: History, first: Name, date: Date, previous: Name?) -> Bill? {
+  groups = book.groups.values()
+  shows = candidates(book, first, date)
+  show = try shows.min_by(
+    name => (exposure.count(groups, expected, :show(name), date), previous == name)
+  )
+
+  Bill { show, songs: book.shows[show].songs }
+}
