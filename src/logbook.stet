@@ -5,7 +5,7 @@ import ./conditions { Conditions, Obstacle }
 import ./history { History, Program, played_programs }
 import ./names { Name, Speller }
 import ./passengers { Group }
-import ./repertoire { Bill, Show }
+import ./repertoire { Bill, Lineup, Show }
 
 pub type Logbook {
   pub shows: Map<Name, Show> = Map(),
@@ -15,14 +15,26 @@ pub type Logbook {
 
   // What the passengers have been told. One that has become impossible stays here until its evening
   // is printed again, so that it comes back if the forecast eases first.
-  pub readonly printed: Map<Date, Bill> = Map(),
+  pub readonly printed: Map<Date, Lineup> = Map(),
 }
 
-// A printed evening changes only when it has become impossible.
+// A printed evening changes only when one of its shows has become impossible, and neither show is
+// replaced while it can play.
 pub spec fn keeps_printed(was: Logbook, now: Logbook) -> Bool {
-  every date, bill in was.printed {
-    if was.can_play(bill.show, date) { now.printed.get(date) == bill }
+  every date, held in was.printed { is_kept(was, date, held, now.printed.get(date)) }
+}
+
+spec fn is_kept(book: Logbook, date: Date, held: Lineup, kept: Lineup?) -> Bool {
+  if kept == held { return true }
+  standby = held.standby else return not book.can_play(held.show, date)
+  if book.may_play(held.show, date) {
+    return not book.can_play(standby.show, date)
+      and kept is some(lineup)
+      and lineup.first() == held.first()
+      and lineup.standby is not none
   }
+
+  not book.can_play(standby.show, date) or kept == Lineup.of(standby)
 }
 
 pub spec fn only_shows_differ(was: Logbook, now: Logbook) -> Bool {
@@ -73,27 +85,74 @@ pub spec fn Logbook.may_play(self, name: Name, date: Date) -> Bool {
     and not @conditions.is_too_rough(show, date)
 }
 
-// Returns the evening's printed show, unless that has become impossible.
-pub fn Logbook.standing_bill(self, date: Date) -> Bill? {
-  claim result
-    == if @printed.get(date) is some(held) and @can_play(held.show, date) { held } else { none }
+// Why a printed evening's first show can't play. One that was printed with a standby needs no sea
+// entry, even if that standby is lost.
+pub fn Logbook.first_obstacle(self, held: Lineup, date: Date) -> Obstacle? {
+  claim (result is none) == @first_stands(held, date)
 
-  bill = try @printed.get(date)
-  if @obstacle(bill.show, date) is none { bill } else { none }
+  obstacle = try @obstacle(held.show, date)
+  if obstacle is :unknown_sea and held.standby is not none { none } else { obstacle }
 }
 
-// Prints a show for the evening, or that it has none, unless its printed show still stands. Nothing
-// else changes `printed`.
-pub fn Logbook.print(edit self, date: Date, bill: Bill?) {
-  claim @printed.get(date) == ((old self).standing_bill(date) else bill)
+pub spec fn Logbook.first_stands(self, held: Lineup, date: Date) -> Bool {
+  if held.standby is none { @can_play(held.show, date) } else { @may_play(held.show, date) }
+}
+
+// Returns the evening's printed standby, unless that can't play.
+pub fn Logbook.ready_standby(self, date: Date) -> Bill? {
+  claim result
+    == if @printed.get(date)?.standby is some(held) and @can_play(held.show, date) {
+      held
+    } else {
+      none
+    }
+
+  standby = try @printed.get(date)?.standby
+  if @obstacle(standby.show, date) is none { standby } else { none }
+}
+
+// Returns what's printed for the evening while its first show stands, and otherwise its standby
+// alone, if that can take over.
+pub fn Logbook.standing_lineup(self, date: Date) -> Lineup? {
+  claim result
+    == if @printed.get(date) is some(held) and @first_stands(held, date) {
+      held
+    } else if @ready_standby(date) is some(standby) {
+      Lineup.of(standby)
+    } else {
+      none
+    }
+
+  lineup = try @printed.get(date)
+  if @first_obstacle(lineup, date) is none { lineup } else { Lineup.of(try @ready_standby(date)) }
+}
+
+// Returns the printed show that goes on, unless the evening has become impossible.
+pub fn Logbook.standing_bill(self, date: Date) -> Bill? { (try @standing_lineup(date)).first() }
+
+// What the evening holds once this is printed for it: whatever still stands, and the offer in place
+// of the rest. A lost standby stays until there's another, so that it can come back.
+pub fn Logbook.reprinted(self, date: Date, offer: Lineup?) -> Lineup? {
+  standing = @standing_lineup(date) else return offer
+  if standing.standby is none or @ready_standby(date) is not none { return standing }
+  Lineup { ..standing, standby: offer?.standby else standing.standby }
+}
+
+// Prints shows for the evening, or that it has none, except where its printed ones still stand.
+// Nothing else changes `printed`.
+pub fn Logbook.print(edit self, date: Date, offer: Lineup?) {
+  claim @printed.get(date) == (old self).reprinted(date, offer)
   claim every other: Date {
     other == date or @printed.get(other) == (old @printed).get(other)
   }
 
   claim keeps_printed(old self, self) and only_printed_differs(old self, self)
 
-  if @standing_bill(date) is not none { return }
-  if bill is some(chosen) { @printed[date] = chosen } else { @printed.swap_remove(date) }
+  if @reprinted(date, offer) is some(lineup) {
+    @printed[date] = lineup
+  } else {
+    @printed.swap_remove(date)
+  }
 }
 
 // The printed evenings that haven't been recorded as played or canceled, in order.
@@ -106,7 +165,7 @@ pub fn Logbook.pending_dates(self) -> List<Date> {
 }
 
 fn Logbook.played_and_printed(self) -> List<Program> {
-  played_programs(@history) + @printed.map((_, bill) => Program.of(bill))
+  played_programs(@history) + @printed.map((_, lineup) => Program.of(lineup.first()))
 }
 
 pub fn Logbook.show_names(self) -> Speller {

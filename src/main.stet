@@ -57,7 +57,7 @@ type Command =
   | forget(date: Date)  // undo played or cancel
   | seen(date: Date)  // say how many people would recognize each show and song
   | plan(dates: Span, PlanOptions)  // choose a show for each evening, and save nothing
-  | print(dates: Span)  // choose as plan does, and hold those evenings from now on
+  | print(dates: Span, PlanOptions)  // choose as plan does, and hold those evenings from now on
 
 fn run(command: Command, path: Path) -> Text {
   // Looking saves nothing, so a draft is never held as if it had been printed.
@@ -101,7 +101,7 @@ fn run(command: Command, path: Path) -> Text {
     :forget(date) => update(path, (edit book) => record.forget(edit book, date))
     :seen(date) => record.list_seen(load(path), date)
     :plan(dates, options) => plans.draft(load(path), dates, options)
-    :print(dates) => update(path, (edit book) => plans.print(edit book, dates))
+    :print(dates, options) => update(path, (edit book) => plans.print(edit book, dates, options))
   }
 }
 

@@ -763,6 +763,117 @@ test "standbys that tie take turns, but one with a lower Expected goes first" wi
   })
 }
 
+test "a standby that was printed earlier counts as the previous evening's" with scenarios {
+  with_lounge(() => {
+    see_every_standby()
+    expect lineups("print 2025-03-02 --assume-sea 2") == "printed Revue, standby Quiz"
+    expect lineups("print 2025-03-03 --assume-sea 2") == "printed Aerial, standby Piano"
+    lounge("played 2025-03-02 Revue")
+    lounge("retire Piano")
+    expect lineups("plan 2025-03-03") == "printed Aerial, standby Comedy"
+  })
+}
+
+// Prints Revue for the 3rd, with Piano as its standby and Quiz to spare, and returns the report.
+fn print_with_standby() -> ignorable Text {
+  lounge("show Revue -s Memory -s Duet -p Ana --max-sea 2.5")
+  lounge("show Aerial -p Ana --max-sea 1.5")
+  lounge("show Quiz -p Cy")
+  lounge("show Piano -s Memory -s Imagine -p Bo")
+  lounge("board Miami --people 1200 --on 2025-03-01 --until 2025-03-05")
+  lounge("board Nassau --people 800 --on 2025-03-02 --until 2025-03-05")
+  lounge("sea 2025-03-04 5")
+  lounge("available 2025-03-03 Ana Bo Cy")
+  lounge("available 2025-03-04 Bo")
+  lounge("played 2025-03-01 Piano")
+  lounge("played 2025-03-02 Quiz")
+  lounge("print 2025-03-03..2025-03-04 --assume-sea 2.5")
+}
+
+test "a first choice and its standby are held, and the standby isn't expected" with scenarios {
+  with_lounge(() => {
+    printed = print_with_standby()
+    expect printed == """
+      Evening         Aboard  Status   Program     Seen  Expected
+      Mon 2025-03-03   2,000  printed  Revue          0         0
+                                         Memory   1,200     1,200
+                                         Duet         0         0
+                              standby  Piano      1,200     1,200
+                                         Memory   1,200     1,200
+                                         Imagine  1,200     1,200
+      Tue 2025-03-04   2,000  printed  Piano      1,200     1,200
+                                         Memory   1,200     2,000
+                                         Imagine  1,200     1,200
+      """
+
+    expect lounge("possible 2025-03-03")
+      .starts_with("Seas on 2025-03-03: unknown\nRevue   can't play: the seas haven't been entered")
+
+    // Neither a fresher standby nor calm seas change it.
+    lounge("show Comedy")
+    again = "{each("plan", "print")} 2025-03-03..2025-03-04{each("", " --assume-sea 9")}"
+    expect lounge(again) == printed
+    lounge("sea 2025-03-03 0")
+    expect lounge(again) == printed
+  })
+}
+
+test "a standby takes over from a first choice, which can come back until it's printed again"
+    with scenarios {
+  (entry, undo) = each(
+    ("sea 2025-03-03 2.51", "sea 2025-03-03 2.5"),
+    ("unavailable 2025-03-03 Ana", "available 2025-03-03 Ana"),
+    ("retire Revue", "show Revue -s Memory -s Duet --max-sea 1"),
+  )
+
+  with_lounge(() => {
+    print_with_standby()
+    lounge("show Comedy")
+    lounge(entry)
+    expect lineups("plan 2025-03-03 --assume-sea 1") == "printed Piano"
+    expect lounge("plan 2025-03-04").contains("printed  Piano      1,200     2,000")
+    lounge(undo)
+    expect lineups("plan 2025-03-03") == "printed Revue, standby Piano"
+
+    lounge(entry)
+    expect lineups("print 2025-03-03") == "printed Piano"
+    expect not lounge("plan 2025-03-03").contains("Revue")
+    lounge(undo)
+    expect lineups("plan 2025-03-03") == "printed Piano"
+  })
+}
+
+test "an evening is filled afresh if neither of its shows can play" with scenarios {
+  with_lounge(() => {
+    print_with_standby()
+    lounge("show Magic --max-sea 3")
+    lounge("unavailable 2025-03-03 Ana Bo")
+    expect lineups("plan 2025-03-03") == "draft Quiz"
+    expect lineups("print 2025-03-03 --assume-sea 3") == "printed Magic, standby Quiz"
+    lounge("available 2025-03-03 Ana Bo")
+    expect lineups("plan 2025-03-03") == "printed Magic, standby Quiz"
+  })
+}
+
+test "a lost standby is replaced if there's another, and otherwise can come back" with scenarios {
+  with_lounge(() => {
+    print_with_standby()
+    lounge("unavailable 2025-03-03 Bo Cy")
+    expect lineups("print 2025-03-03") == "printed Revue"
+    lounge("available 2025-03-03 Cy")
+    expect lineups("plan 2025-03-03") == "printed Revue, standby Quiz"
+    lounge("available 2025-03-03 Bo")
+    expect lineups("plan 2025-03-03") == "printed Revue, standby Piano"
+
+    // With a limit, Piano can't play in unentered seas. Without one, Revue isn't its own standby.
+    lounge("show Piano --replace --max-sea 9")
+    lounge("show Revue --replace")
+    expect lineups("print 2025-03-03") == "printed Revue, standby Quiz"
+    lounge("show Piano --replace")
+    expect lineups("plan 2025-03-03") == "printed Revue, standby Quiz"
+  })
+}
+
 test "a value that makes no sense is rejected before anything is saved" with scenarios {
   with_lounge(() => {
     for arguments in [
@@ -772,7 +883,7 @@ test "a value that makes no sense is rejected before anything is saved" with sce
       "sea 2025-03-01 2.501",
       "sea 2025-03-02..2025-03-01 1",
       "available 2025-03-01",
-      "plan 2025-03-02 --assume-sea rough",
+      "print 2025-03-02 --assume-sea rough",
       "plan 2025-03-02 --assume-sea -1",
       "plan 2025-03-02 --assume-sea 2.501",
       "board Miami --people 0 --on 2025-03-01 --until 2025-03-08",

@@ -4,7 +4,7 @@ import ./dates { Span }
 import ./history { History, Program }
 import ./logbook { Logbook }
 import ./names { Name }
-import ./repertoire { Bill, Meters }
+import ./repertoire { Bill, Lineup, Meters }
 import ./search
 import ./standby
 
@@ -18,6 +18,10 @@ pub data Night { date: Date, bill: Bill? }
 // `expected` is what the history will be if every evening goes ahead as planned, so it has none of
 // the `standbys`.
 pub data Plan { nights: List<Night>, expected: History, standbys: Map<Date, Bill> }
+
+pub fn Plan.lineup(self, night: Night) -> Lineup? {
+  Lineup.of(try night.bill, @standbys.get(night.date))
+}
 
 // A chosen show has its performers, and no entered seas beyond its limit.
 spec fn is_possible(book: Logbook, night: Night) -> Bool {
@@ -43,12 +47,14 @@ spec fn is_filled_if_open(book: Logbook, assumed_sea: Meters?, night: Night) -> 
     or (every name, _ in book.shows { not is_eligible(book, assumed_sea, name, night.date) })
 }
 
-// A printed evening keeps its show and its songs for as long as that show can play.
+// A printed evening keeps its show and its songs for as long as that show stands, and otherwise has
+// its standby's if that can play.
 pub spec fn follows_printed(book: Logbook, night: Night) -> Bool {
   printed = book.printed.get(night.date) else return true
-  book.history.has(night.date)
-    or not book.can_play(printed.show, night.date)
-    or night.bill == printed
+  if book.history.has(night.date) { return true }
+  if book.first_stands(printed, night.date) { return night.bill == printed.first() }
+  reserve = printed.standby else return true
+  not book.can_play(reserve.show, night.date) or night.bill == reserve
 }
 
 // What really happened is never overridden, so a canceled show isn't expected either.
@@ -138,10 +144,8 @@ pub fn plan(book: Logbook, dates: Span, assumed_sea: Meters? = none) -> Plan {
 fn standbys_for(nights: [Night], book: Logbook, expected: History) -> Map<Date, Bill> {
   var standbys = Map<Date, Bill>()
   for night in nights {
-    bill = night.bill else continue
-    if book.obstacle(bill.show, night.date) is none { continue }
-    previous = previous_standby(night.date, standbys)
-    if standby.choose(book, expected, bill.show, night.date, previous) is some(chosen) {
+    previous = previous_standby(night.date, book, standbys)
+    if standby_for(night, book, expected, previous) is some(chosen) {
       standbys[night.date] = chosen
     }
   }
@@ -149,8 +153,22 @@ fn standbys_for(nights: [Night], book: Logbook, expected: History) -> Map<Date, 
   standbys
 }
 
-fn previous_standby(date: Date, standbys: Map<Date, Bill>) -> Name? {
-  standbys.get(try date.plus_days(-1))?.show
+fn standby_for(night: Night, book: Logbook, expected: History, previous: Name?) -> Bill? {
+  bill = try night.bill
+  if not needs_standby(book, bill, night.date) { return none }
+  book.ready_standby(night.date)
+    else standby.choose(book, expected, bill.show, night.date, previous)
+}
+
+// A first choice goes on having a standby once its seas are entered, if it was printed with one.
+fn needs_standby(book: Logbook, bill: Bill, date: Date) -> Bool {
+  if book.standing_lineup(date) is some(held) { return held.standby is not none }
+  book.obstacle(bill.show, date) is not none
+}
+
+fn previous_standby(date: Date, book: Logbook, standbys: Map<Date, Bill>) -> Name? {
+  eve = try date.plus_days(-1)
+  standbys.get(eve)?.show else book.ready_standby(eve)?.show
 }
 
 fn with_printed_played(book: Logbook) -> History {

@@ -37,7 +37,7 @@ fn voyage(seed: Int) -> Logbook {
     some_show = bill(book, "{rng.below(4)}")
     match rng.below(8) {
       0 => book.history[date] = :canceled
-      1 | 2 => book.print(date, some_show)
+      1 | 2 => book.print(date, Lineup.of(some_show))
       else => if number < 4 { book.history[date] = :played(Program.of(some_show)) }
     }
   }
@@ -76,7 +76,9 @@ test "with a past, printed evenings and rejoining groups, it does as well as try
     book = voyage(seed)
     var settled = copy book.history
     for date, printed in book.printed {
-      if book.obstacle(printed.show, date) is none { settled[date] = :played(Program.of(printed)) }
+      if book.obstacle(printed.show, date) is none {
+        settled[date] = :played(Program.of(printed.first()))
+      }
     }
 
     dates = day(4).through(day(9))

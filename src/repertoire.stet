@@ -9,3 +9,12 @@ pub data Show { songs: List<Name> = [], performers: List<Name> = [], max_sea: Me
 
 // A show as it's announced for one evening.
 pub data Bill { show: Name, songs: List<Name> }
+
+// All that's announced for one evening: a show and its songs, and any standby for it.
+pub data Lineup { show: Name, songs: List<Name>, standby: Bill? = none }
+
+pub fn Lineup.of(first: Bill, standby: Bill? = none) -> Lineup {
+  Lineup { show: first.show, songs: first.songs, standby }
+}
+
+pub fn Lineup.first(self) -> Bill { Bill { show: @show, songs: @songs } }

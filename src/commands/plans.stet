@@ -7,8 +7,9 @@ import /src/dates { Span }
 import /src/exposure
 import /src/history { Item, Program }
 import /src/logbook { Logbook, keeps_printed, only_printed_differs }
-import /src/planner { Night, Plan, follows_printed, is_expected }
-import /src/repertoire { Bill, Meters }
+import /src/planner { Night, Plan, is_expected }
+import /src/repertoire { Lineup, Meters }
+import /src/standby { qualifies }
 import ./wording { explain }
 
 pub data PlanOptions {
@@ -21,25 +22,26 @@ pub fn draft(book: Logbook, dates: Span, options: PlanOptions) -> Text {
   report(book, planner.plan(book, dates, options.assumed_sea)) + footnotes(book, dates)
 }
 
-pub fn print(edit book: Logbook, dates: Span) -> Text {
+pub fn print(edit book: Logbook, dates: Span, options: PlanOptions) -> Text {
   claim keeps_printed(old book, book)
 
-  // Whatever is newly printed can play.
-  claim every date, bill in book.printed {
-    (old book).printed.get(date) == bill or book.can_play(bill.show, date)
+  // Whatever is newly printed can play, or else waits only for its seas and has a standby that can
+  // play in any.
+  claim every date, lineup in book.printed {
+    (old book).printed.get(date) == lineup or is_safe_to_print(book, lineup, date)
   }
 
   // It makes the choices that `draft` would. Each evening that isn't recorded then holds just the
-  // show and the songs that the report lists for it, and nothing else changes.
-  spec drafted = planner.plan(old book, dates)
+  // shows and the songs that the report lists for it, and nothing else changes.
+  spec drafted = planner.plan(old book, dates, options.assumed_sea)
   claim result == report(book, drafted) + footnotes(old book, dates)
   claim every night in drafted.nights {
-    book.history.has(night.date) or book.printed.get(night.date) == night.bill
+    book.history.has(night.date) or holds_as_listed(old book, book, drafted, night)
   }
 
   claim every date: Date {
     if dates.has(date) and not book.history.has(date) {
-      is_expected(book, drafted.expected, date, book.printed.get(date))
+      is_expected(book, drafted.expected, date, book.standing_bill(date))
     } else {
       book.printed.get(date) == (old book).printed.get(date)
     }
@@ -47,41 +49,57 @@ pub fn print(edit book: Logbook, dates: Span) -> Text {
 
   claim only_printed_differs(old book, book)
 
-  plan = planner.plan(book, dates)
+  plan = planner.plan(book, dates, options.assumed_sea)
   notes = footnotes(book, dates)  // These come first, to say why a printed show is being replaced.
-  hold(edit book, plan.nights)
+  hold(edit book, plan)
   report(book, plan) + notes
 }
 
+spec fn is_safe_to_print(book: Logbook, lineup: Lineup, date: Date) -> Bool {
+  standby = lineup.standby else return book.can_play(lineup.show, date)
+  book.may_play(lineup.show, date) and qualifies(book, standby.show, lineup.show, date)
+}
+
+// The one thing that's held without being listed is a lost standby that nothing could replace.
+spec fn holds_as_listed(was: Logbook, now: Logbook, plan: Plan, night: Night) -> Bool {
+  now.printed.get(night.date) == plan.lineup(night)
+    or (now.printed.get(night.date) == was.printed.get(night.date)
+      and was.printed.get(night.date) is some(held)
+      and night.bill == held.first()
+      and not plan.standbys.has(night.date)
+      and was.ready_standby(night.date) is none)
+}
+
 // A recorded evening keeps whatever was printed for it, in case its record is forgotten.
-fn hold(edit book: Logbook, nights: [Night]) {
-  proved require every at, night in nights {
-    every earlier in nights[..at] { earlier.date != night.date }
+fn hold(edit book: Logbook, plan: Plan) {
+  proved require every at, night in plan.nights {
+    every earlier in plan.nights[..at] { earlier.date != night.date }
   }
 
-  proved require every night in nights { follows_printed(book, night) }
   claim only_printed_differs(old book, book) and keeps_printed(old book, book)
-  claim every night in nights {
-    book.history.has(night.date) or book.printed.get(night.date) == night.bill
+  claim every night in plan.nights {
+    book.history.has(night.date)
+      or book.printed.get(night.date) == (old book).reprinted(night.date, plan.lineup(night))
   }
 
   claim every date: Date {
-    (not book.history.has(date) and any night in nights { night.date == date })
+    (not book.history.has(date) and any night in plan.nights { night.date == date })
       or book.printed.get(date) == (old book).printed.get(date)
   }
 
-  for at, night in nights {
+  for at, night in plan.nights {
     invariant only_printed_differs(old book, book) and keeps_printed(old book, book)
-    invariant every done in nights[..at] {
-      book.history.has(done.date) or book.printed.get(done.date) == done.bill
+    invariant every done in plan.nights[..at] {
+      book.history.has(done.date)
+        or book.printed.get(done.date) == (old book).reprinted(done.date, plan.lineup(done))
     }
 
     invariant every date: Date {
-      (not book.history.has(date) and any done in nights[..at] { done.date == date })
+      (not book.history.has(date) and any done in plan.nights[..at] { done.date == date })
         or book.printed.get(date) == (old book).printed.get(date)
     }
 
-    if not book.history.has(night.date) { book.print(night.date, night.bill) }
+    if not book.history.has(night.date) { book.print(night.date, plan.lineup(night)) }
   }
 }
 
@@ -99,14 +117,14 @@ fn warnings(book: Logbook) -> List<Text> {
   book.pending_dates().filter_map(date => warning(book, book.printed[date], date))
 }
 
-fn warning(book: Logbook, bill: Bill, date: Date) -> Text? {
+fn warning(book: Logbook, bill: Lineup, date: Date) -> Text? {
   // There's no warning just when the evening can go ahead as it was printed.
   claim (result is none)
-    == (book.can_play(bill.show, date)
+    == (book.first_stands(bill, date)
       and every song in bill.songs { book.shows[bill.show].songs.has(song) })
 
   printed = "{bill.show} was printed for {date}"
-  if book.obstacle(bill.show, date) is some(why) {
+  if book.first_obstacle(bill, date) is some(why) {
     return "{printed}, but can't play: {explain(why)}.\n"
   }
 
