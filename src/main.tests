@@ -874,6 +874,66 @@ test "a lost standby is replaced if there's another, and otherwise can come back
   })
 }
 
+const too_rough_for_revue =
+  "Revue was printed for 2025-03-03, but can't play: seas of 3 m are over its limit of 2.5 m."
+
+const no_bo = "Piano was printed as the standby for 2025-03-03, but can't play: Bo isn't available."
+
+test "a takeover and a lost standby are reported at once, and under each plan" with scenarios {
+  with_lounge(() => {
+    print_with_standby()
+    takeover = "{too_rough_for_revue} Piano plays instead."
+    expect lounge("sea 2025-03-03 3") == "Seas on 2025-03-03: 3 m\n{takeover}"
+    expect lounge("plan 2025-03-03..2025-03-04") == """
+      Evening         Aboard  Status   Program     Seen  Expected
+      Mon 2025-03-03   2,000  printed  Piano      1,200     1,200
+                                         Memory   1,200     1,200
+                                         Imagine  1,200     1,200
+      Tue 2025-03-04   2,000  printed  Piano      1,200     2,000
+                                         Memory   1,200     2,000
+                                         Imagine  1,200     2,000
+
+      {takeover}
+      """
+
+    expect lounge("sea 2025-03-03 2.5") == "Seas on 2025-03-03: 2.5 m"
+    expect lounge("unavailable 2025-03-03 Bo") == "Unavailable on 2025-03-03: Bo\n{no_bo}"
+    expect lounge("print 2025-03-03") == """
+      Evening         Aboard  Status   Program    Seen  Expected
+      Mon 2025-03-03   2,000  printed  Revue         0         0
+                                         Memory  1,200     1,200
+                                         Duet        0         0
+                              standby  Quiz      2,000     2,000
+
+      {no_bo}
+      """
+
+    expect not lounge("plan 2025-03-03").contains("Piano")
+  })
+}
+
+test "losing a standby that has taken over takes back that it plays instead" with scenarios {
+  with_lounge(() => {
+    print_with_standby()
+    lounge("sea 2025-03-03 3")
+    expect lounge("unavailable 2025-03-03 Bo").lines()[1..] == [too_rough_for_revue, no_bo]
+  })
+}
+
+test "a standby's lost songs are reported once, even as it becomes the only show" with scenarios {
+  with_lounge(() => {
+    print_with_standby()
+    lounge("cancel 2025-03-04")
+    lost = "for 2025-03-03 with songs that it no longer has: Imagine."
+    as_standby = "Piano was printed as the standby {lost}"
+    expect lounge("show Piano --replace -s Memory -p Bo").lines()[3..] == [as_standby]
+    lounge("sea 2025-03-03 3")
+    expect lounge("print 2025-03-03").cut_text("\n\n").1
+      == "{too_rough_for_revue} Piano plays instead.\n{as_standby}"
+    expect lounge("plan 2025-03-03").cut_text("\n\n").1 == "Piano was printed {lost}"
+  })
+}
+
 test "a value that makes no sense is rejected before anything is saved" with scenarios {
   with_lounge(() => {
     for arguments in [

@@ -10,7 +10,7 @@ import /src/logbook { Logbook, keeps_printed, only_printed_differs }
 import /src/planner { Night, Plan, is_expected }
 import /src/repertoire { Lineup, Meters }
 import /src/standby { qualifies }
-import ./wording { explain }
+import ./warnings
 
 pub data PlanOptions {
   assumed_sea: Meters?,  // in unentered seas, allow shows with at least this limit, with a standby
@@ -108,34 +108,14 @@ pub fn with_warnings<E>(
   edit book: Logbook,
   command: pure fn(edit Logbook) -> Text fails E,
 ) -> Text {
-  known = Set.of(warnings(book))
+  known = Set.of(warnings.all(book).map(warning => warning.news()))
   reply = command(edit book)
-  reply + warnings(book).filter(line => not known.has(line)).join("")
-}
-
-fn warnings(book: Logbook) -> List<Text> {
-  book.pending_dates().filter_map(date => warning(book, book.printed[date], date))
-}
-
-fn warning(book: Logbook, bill: Lineup, date: Date) -> Text? {
-  // There's no warning just when the evening can go ahead as it was printed.
-  claim (result is none)
-    == (book.first_stands(bill, date)
-      and every song in bill.songs { book.shows[bill.show].songs.has(song) })
-
-  printed = "{bill.show} was printed for {date}"
-  if book.first_obstacle(bill, date) is some(why) {
-    return "{printed}, but can't play: {explain(why)}.\n"
-  }
-
-  present = Set.of(book.shows[bill.show].songs)
-  lost = bill.songs.filter(song => not present.has(song))
-  if lost.is_empty() { return none }
-  "{printed} with songs that it no longer has: {lost.join(", ")}.\n"
+  fresh = warnings.all(book).filter(warning => not known.has(warning.news()))
+  reply + fresh.map(warning => warning.line()).join("")
 }
 
 fn footnotes(book: Logbook, dates: Span) -> Text {
-  var notes = warnings(book)
+  var notes = warnings.all(book).map(warning => warning.line())
   assumed =
     book.pending_dates().filter(date => date < dates.first and book.standing_bill(date) is not none)
   if not assumed.is_empty() {
