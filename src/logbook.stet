@@ -165,7 +165,8 @@ pub fn Logbook.pending_dates(self) -> List<Date> {
 }
 
 fn Logbook.played_and_printed(self) -> List<Program> {
-  played_programs(@history) + @printed.map((_, lineup) => Program.of(lineup.first()))
+  bills = @printed.values().flat_map(lineup => lineup.bills())
+  played_programs(@history) + bills.map(bill => Program.of(bill))
 }
 
 pub fn Logbook.show_names(self) -> Speller {

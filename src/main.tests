@@ -934,6 +934,35 @@ test "a standby's lost songs are reported once, even as it becomes the only show
   })
 }
 
+test "played takes either show's printed songs, whatever has become of it" with scenarios {
+  change = each("show Piano --replace -s Misty", "retire Piano")
+  with_lounge(() => {
+    lounge("show Revue -s Duet --max-sea 2")
+    lounge("show Piano -s Memory -s Imagine")
+    lounge("board Miami --people 9 --on 2025-03-01 --until 2025-03-02")
+    expect lineups("print 2025-03-01 --assume-sea 2") == "printed Revue, standby Piano"
+    lounge(change)
+    lounge("retire Revue")
+    expect play("PIANO --skip IMAGINE") == "Piano (Memory)"
+    expect play("Piano Revue") == "Piano, Revue (Memory, Imagine, Duet)"
+  })
+}
+
+test "a standby is unseen until it's recorded, and forget brings both shows back" with scenarios {
+  with_lounge(() => {
+    printed = print_with_standby()
+    unseen = lounge("seen 2025-03-04")
+    lounge("sea 2025-03-03 3")
+    expect lounge("seen 2025-03-04") == unseen
+    lounge("played 2025-03-03 Piano")
+    expect lounge("seen 2025-03-04").contains("Imagine     2,000  Miami, Nassau")
+    expect lineups("print 2025-03-03") == "played Piano"
+    lounge("sea 2025-03-03 1")
+    lounge("forget 2025-03-03")
+    expect lounge("plan 2025-03-03..2025-03-04") == printed
+  })
+}
+
 test "a value that makes no sense is rejected before anything is saved" with scenarios {
   with_lounge(() => {
     for arguments in [

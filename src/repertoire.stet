@@ -18,3 +18,7 @@ pub fn Lineup.of(first: Bill, standby: Bill? = none) -> Lineup {
 }
 
 pub fn Lineup.first(self) -> Bill { Bill { show: @show, songs: @songs } }
+
+pub fn Lineup.bills(self) -> List<Bill> {
+  if @standby is some(second) { [@first(), second] } else { [@first()] }
+}

@@ -42,10 +42,11 @@ fn is_older_record(book: Logbook, show: Name, date: Date) -> Bool {
 }
 
 // The songs that this show was first recorded with on this evening, or else those that were printed
-// for it, or else its present ones.
+// for it, even as the standby, or else its present ones.
 spec fn announced(book: Logbook, show: Name, date: Date) -> [Name] {
   if first_recorded(book, show, date) is some(songs) { return songs }
   if book.printed.get(date) is some(bill) and bill.show == show { return bill.songs }
+  if book.printed.get(date)?.standby is some(bill) and bill.show == show { return bill.songs }
   if book.shows.get(show) is some(present) { present.songs } else { [] }
 }
 
@@ -55,6 +56,7 @@ spec fn are_known(book: Logbook, date: Date, show_names: [Name], songs: [Name]) 
   (every show in show_names {
     first_recorded(book, show, date) is not none
       or book.printed.get(date)?.show == show
+      or book.printed.get(date)?.standby?.show == show
       or book.shows.has(show)
   })
     and every song in songs {
@@ -171,7 +173,11 @@ fn billed_songs(book: Logbook, show: Name, date: Date) -> List<Name> {
     return first
   }
 
-  if book.printed.get(date) is some(bill) and bill.show == show { return bill.songs }
+  if book.printed.get(date) is some(lineup) {
+    if lineup.show == show { return lineup.songs }
+    if lineup.standby is some(bill) and bill.show == show { return bill.songs }
+  }
+
   present = book.shows.get(show) else fail shows.unknown(show)
   present.songs
 }
