@@ -1072,7 +1072,7 @@ test "a damaged logbook is never overwritten" with scenarios {
 
 fn check_against_model(steps: [Step]) {
   with_lounge(() => {
-    var week = Model()
+    var week = Model(has_forecast: true)
     for step in steps { week.apply(step) }
     week.check_week()
   })
@@ -1093,6 +1093,22 @@ test "any busy week agrees with the model" (steps: [Step; 40]) with scenarios {
 test "any run of entries for one evening agrees with the model" (steps: [Step; 40]) with scenarios {
   set_time_limit(120s)
   check_against_model(steps.map(step => step.on(2)))
+}
+
+test "any entries after printing past the forecast agree with the model" (steps: [Step; 15])
+    with scenarios {
+  set_time_limit(120s)
+  are_for_one_evening = each(false, true)
+  with_lounge(() => {
+    var week = Model(has_forecast: false)
+    week.print_past_forecast()
+    for step in steps {
+      week.apply(if are_for_one_evening { step.on(2) } else { step })
+      week.check_plans()
+    }
+
+    week.check_week()
+  })
 }
 
 table Daily | arguments: Str {

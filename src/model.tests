@@ -15,6 +15,7 @@ table Act | songs: Str | performers: Str | max_sea: Int? {
   revue   | "x y"      | "Ana Bo"        | 2
   piano   | "y z"      | "Ana"           | none
   magic   | ""         | "Bo"            | 3
+  quiz    | ""         | "Bo"            | none
 }
 
 type Song = x | y | z | encore
@@ -38,7 +39,7 @@ pub type Step =
   | played(Day, Act, second: Act?, skip: Song?, add: Song?)
   | cancel(Day)
   | forget(Day)
-  | print(Days)
+  | print(Days, assumed_sea: Few?)
 
 // Moves an entry about an evening to this one.
 pub fn Step.on(self, day: Day) -> Step {
@@ -49,7 +50,7 @@ pub fn Step.on(self, day: Day) -> Step {
     :played(_, act, second, skip, add) => :played(day, act, second, skip, add)
     :cancel(_) => :cancel(day)
     :forget(_) => :forget(day)
-    :print(_) => :print(days)
+    :print(_, assumed_sea) => :print(days, assumed_sea)
     else => self
   }
 }
@@ -58,6 +59,9 @@ pub fn Step.on(self, day: Day) -> Step {
 data Version { songs_of: Act, needs_of: Act }
 
 data Billing { act: Act, items: List<Text> }
+
+// What a report lists for an evening that isn't recorded.
+data Choice { billing: Billing, standby: Billing? }
 
 data Passenger { group: Text, evenings: List<Int> = [], last_boards: Int = 0, last_leaves: Int = 0 }
 
@@ -77,19 +81,30 @@ pub type Model {
   performed: Map<Int, List<Text>> = Map(),              // A canceled evening has no items.
   first_recorded: Map<(Int, Act), List<Text>> = Map(),  // Each show that an evening now lists.
   printed: Map<Int, Billing> = Map(),
+  standbys: Map<Int, Billing> = Map(),
   reply: Text = "",  // What the latest entry printed.
 }
 
 // Starts with enough entered that most evenings can have a show.
-pub fn Model.new() -> Model {
+pub fn Model.new(has_forecast: Bool) -> Model {
   var model = Model {}
   for act in Act.all { model.show(act, Version { songs_of: act, needs_of: act }) }
-  lounge("sea {date(1)}..{date(5)} 1")
+  if has_forecast {
+    lounge("sea {date(1)}..{date(5)} 1")
+    for day in 1..=5 { model.seas[day] = 1 }
+  }
+
   lounge("available {date(1)}..{date(6)} Ana Bo")
-  for day in 1..=5 { model.seas[day] = 1 }
   for day in 1..=6 { model.available.extend([(day, "Ana"), (day, "Bo")]) }
   model.apply(:board(1, 4, 3))
   model
+}
+
+// Leaves the shows with a limit as the fresh ones, and prints them for seas that aren't entered.
+pub fn Model.print_past_forecast(edit self) {
+  @apply(:played(1, :piano, :quiz, none, none))
+  @apply(:print(Days { first: 2, count: 3 }, 2))
+  expect @standbys.has(2)
 }
 
 fn date(day: Int) -> Text {
@@ -151,7 +166,7 @@ pub fn Model.apply(edit self, step: Step) {
     } else {
       expect_refusal("forget {date(day)}")
     }
-    :print(days) => @print(days.list())
+    :print(days, assumed_sea) => return @print(days.list(), assumed_sea)
   }
 
   // The director is told at once of each warning that the step has made new.
@@ -161,13 +176,23 @@ pub fn Model.apply(edit self, step: Step) {
 fn Model.enter(edit self, command: Str) { @reply = lounge(command) }
 
 fn Model.warnings(self) -> List<Text> {
-  @printed.keys().filter(day => not @performed.has(day)).sorted().filter_map(day => @warning(day))
+  var lines = List<Text?>()
+  for day in @printed.keys().filter(day => not @performed.has(day)).sorted() {
+    instead = if @takes_over(day) { " {@standbys[day].act.name} plays instead." } else { "" }
+    lines.push(@warning(@printed[day], "for {date(day)}", @first_hindrance(day), instead))
+    if @standbys.get(day) is some(standby) {
+      lines.push(
+        @warning(standby, "as the standby for {date(day)}", @hindrance(standby.act, day), "")
+      )
+    }
+  }
+
+  lines.filter_map(line => line)
 }
 
-fn Model.warning(self, day: Int) -> Text? {
-  billing = @printed[day]
-  start = "{billing.act.name} was printed for {date(day)}"
-  if @hindrance(billing.act, day) is some(reason) { return "{start}, but can't play: {reason}." }
+fn Model.warning(self, billing: Billing, role: Str, hindrance: Text?, ending: Str) -> Text? {
+  start = "{billing.act.name} was printed {role}"
+  if hindrance is some(reason) { return "{start}, but can't play: {reason}.{ending}" }
   lost = billing.items.filter(item => not @items(billing.act).has(item))
   if lost.is_empty() {
     none
@@ -296,6 +321,7 @@ fn Model.play(edit self, day: Int, acts: [Act], skip: Song?, add: Song?) {
 fn Model.starting_items(self, day: Int, act: Act) -> List<Text>? {
   if @first_recorded.get((day, act)) is some(items) { return items }
   if @printed.get(day)?.act == act { return @printed[day].items }
+  if @standbys.get(day)?.act == act { return @standbys[day].items }
   if @repertoire.has(act) { @items(act) } else { none }
 }
 
@@ -303,25 +329,38 @@ fn Model.unlist(edit self, day: Int, except: [Act]) {
   @first_recorded.retain((key, _) => key.0 != day or except.has(key.1))
 }
 
-fn Model.print(edit self, days: [Int]) {
-  drafted = @check_plan(days)
-  report = lounge("print {dates(days)}")
+fn option(assumed_sea: Few?) -> Text {
+  if assumed_sea is some(height) { " --assume-sea {height}" } else { "" }
+}
+
+// Its warnings are those from before it, and no others.
+fn Model.print(edit self, days: [Int], assumed_sea: Few?) {
+  drafted = @check_plan(days, assumed_sea)
+  report = lounge("print {dates(days)}{option(assumed_sea)}")
   expect read_warnings(report) == @warnings()
   for day in days {
     if @performed.has(day) { continue }
-    if drafted.get(day) is some(billing) {
-      @printed[day] = billing
-    } else {
+    if not @first_stands(day) {
       @printed.swap_remove(day)
+      @standbys.swap_remove(day)
     }
+
+    choice = drafted.get(day) else continue
+    @printed[day] = choice.billing
+    if choice.standby is some(standby) { @standbys[day] = standby }
   }
 
-  expect @check_report(days, report) == drafted
+  expect @check_report(days, assumed_sea, report) == drafted
 }
 
 pub fn Model.check_week(self) {
   for day in 1..=8 { @check_seen(day) }
-  _ = @check_plan(List.filled_by(10, at => 1 + at))
+  @check_plans()
+}
+
+pub fn Model.check_plans(self) {
+  _ = @check_plan(List.filled_by(10, at => 1 + at), none)
+  _ = @check_plan(List.filled_by(10, at => 1 + at), 2)
 }
 
 fn Model.check_seen(self, day: Int) {
@@ -336,58 +375,108 @@ fn Model.check_seen(self, day: Int) {
   }
 }
 
-fn Model.check_plan(self, days: [Int]) -> Map<Int, Billing> {
+fn Model.check_plan(self, days: [Int], assumed_sea: Few?) -> Map<Int, Choice> {
   saved = read_file("lounge.json")
-  report = lounge("plan {dates(days)}")
+  report = lounge("plan {dates(days)}{option(assumed_sea)}")
   expect read_file("lounge.json") == saved
   expect read_warnings(report) == @warnings()
 
   unrecorded = @printed.keys().filter(day => day < days[0] and @standing(day) is not none).sorted()
   reminder = report.cut_text("counted only as expected: ").1 else ".\n"
   expect reminder == "{unrecorded.map(day => date(day)).join(", ")}.\n"
-  @check_report(days, report)
+  @check_report(days, assumed_sea, report)
 }
 
 // Checks the report of a plan or a print, and returns the shows that it chose.
-fn Model.check_report(self, days: [Int], report: Str) -> Map<Int, Billing> {
+fn Model.check_report(self, days: [Int], assumed_sea: Few?, report: Str) -> Map<Int, Choice> {
   evenings = read_report(report)
   expect evenings.map(evening => evening.date) == days.map(day => date(day))
 
-  var as_planned = copy self, chosen = Map<Int, Billing>()
+  var as_planned = copy self, chosen = Map<Int, Choice>()
   for day, _ in @printed {
     if @standing(day) is some(billing) { as_planned.performed[day] = billing.items }
   }
 
   for at, day in days {
     evening = evenings[at]
-    expect evening.aboard == "{@aboard(day)}" and evening.status == @status(day)
-    for row in evening.rows {
+    expect evening.aboard == "{@aboard(day)}" and evening.status == @status(day, assumed_sea)
+    for row in evening.rows + evening.standby_rows {
       expect row.seen == "{@repeats(row.item, day)}"
       expect row.expected == "{as_planned.repeats(row.item, day)}"
     }
 
-    billing = @check_choice(day, evening.rows.map(row => row.item)) else continue
+    billing = @check_choice(day, assumed_sea, evening.rows.map(row => row.item)) else {
+      expect evening.standby_rows.is_empty()
+      continue
+    }
+
+    previous = chosen.get(day - 1)?.standby?.act else @playable_standby(day - 1)?.act
+    standby = @standby(day, billing.act, previous, as_planned)
+    expect evening.standby_rows.map(row => row.item) == (standby?.items else [])
     as_planned.performed[day] = billing.items
-    chosen[day] = billing
+    chosen[day] = Choice { billing, standby }
   }
 
   chosen
 }
 
-// Returns the printed show that an evening has to keep.
-fn Model.standing(self, day: Int) -> Billing? {
-  billing = try @printed.get(day)
-  if @can_play(billing.act, day) and not @performed.has(day) { billing } else { none }
+// Returns the standby that has to be listed under this show.
+fn Model.standby(self, day: Int, first: Act, previous: Act?, as_planned: Model) -> Billing? {
+  if @first_stands(day) {
+    if not @standbys.has(day) { return none }
+    if @playable_standby(day) is some(held) { return held }
+  } else if @seas.has(day) or @repertoire[first].needs_of.max_sea is none {
+    return none
+  }
+
+  acts = @any_sea_acts(day).filter(act => act != first)
+  lowest = try acts.map(act => as_planned.repeats(act.name, day)).min()
+  tied = acts.filter(act => as_planned.repeats(act.name, day) == lowest)
+  act = if tied.size > 1 and previous == tied[0] { tied[1] } else { tied[0] }
+  Billing { act, items: @items(act) }
 }
 
-fn Model.status(self, day: Int) -> Str {
+fn Model.any_sea_acts(self, day: Int) -> List<Act> {
+  @repertoire.keys()
+    .filter(act => @repertoire[act].needs_of.max_sea is none and @can_play(act, day))
+}
+
+fn Model.playable_standby(self, day: Int) -> Billing? {
+  billing = try @standbys.get(day)
+  if @can_play(billing.act, day) { billing } else { none }
+}
+
+fn Model.first_hindrance(self, day: Int) -> Text? {
+  @hindrance(@printed[day].act, day, if @standbys.has(day) { 0 } else { none })
+}
+
+fn Model.first_stands(self, day: Int) -> Bool {
+  @printed.has(day) and @first_hindrance(day) is none
+}
+
+fn Model.takes_over(self, day: Int) -> Bool {
+  not @first_stands(day) and @playable_standby(day) is not none
+}
+
+// Returns the printed show that an evening has to keep.
+fn Model.standing(self, day: Int) -> Billing? {
+  if @performed.has(day) { return none }
+  if @first_stands(day) { @printed[day] } else { @playable_standby(day) }
+}
+
+fn Model.can_choose(self, act: Act, day: Int, assumed_sea: Few?) -> Bool {
+  @can_play(act, day)
+    or (@hindrance(act, day, assumed_sea) is none and not @any_sea_acts(day).is_empty())
+}
+
+fn Model.status(self, day: Int, assumed_sea: Few?) -> Str {
   if @performed.get(day) is some(items) {
     return if items.is_empty() { "canceled" } else { "played" }
   }
 
   if @standing(day) is not none { return "printed" }
   if @aboard(day) == 0 { return "nobody aboard" }
-  if Act.all.any(act => @can_play(act, day)) { "draft" } else { "nothing can play" }
+  if Act.all.any(act => @can_choose(act, day, assumed_sea)) { "draft" } else { "nothing can play" }
 }
 
 // A show in the repertoire, and then its present songs.
@@ -397,14 +486,14 @@ fn Model.items(self, act: Act) -> List<Text> {
 
 fn Model.can_play(self, act: Act, day: Int) -> Bool { @hindrance(act, day) is none }
 
-fn Model.hindrance(self, act: Act, day: Int) -> Text? {
+fn Model.hindrance(self, act: Act, day: Int, assumed_sea: Int? = none) -> Text? {
   needs = @repertoire.get(act)?.needs_of else return "it's out of the repertoire"
   for performer in needs.performers.words() {
     if not @available.has((day, performer)) { return "{performer} isn't available" }
   }
 
   limit = try needs.max_sea
-  sea = @seas.get(day) else return "the seas haven't been entered"
+  sea = @seas.get(day) else assumed_sea else return "the seas haven't been entered"
   if sea <= limit { none } else { "seas of {sea} m are over its limit of {limit} m" }
 }
 
@@ -426,31 +515,39 @@ fn Model.knowing(self, item: Str, day: Int) -> List<Passenger> {
 }
 
 // Checks the items that are listed for an evening, and returns the show that was chosen for it.
-fn Model.check_choice(self, day: Int, listed: [Text]) -> Billing? {
+fn Model.check_choice(self, day: Int, assumed_sea: Few?, listed: [Text]) -> Billing? {
   if @standing(day) is some(printed) {
     expect listed == printed.items
     return printed
   }
 
-  if @status(day) != "draft" {
+  if @status(day, assumed_sea) != "draft" {
     expect listed == (@performed.get(day) else [])
     return none
   }
 
   chosen = Act.from_name(listed[0]) else panic("an evening starts with its show")
-  expect @can_play(chosen, day) and listed == @items(chosen)
+  expect @can_choose(chosen, day, assumed_sea) and listed == @items(chosen)
   Billing { act: chosen, items: listed }
 }
 
 data Row { item: Text, seen: Text, expected: Text }
-data Evening { date: Text, aboard: Text, status: Text, rows: List<Row> = [] }
+
+data Evening {
+  date: Text,
+  aboard: Text,
+  status: Text,
+  rows: List<Row> = [],
+  standby_rows: List<Row> = [],
+}
 
 fn read_report(report: Str) -> List<Evening> {
   column = report.find_bytes("Program") else panic("a report has a heading")
-  var evenings = List<Evening>()
+  var evenings = List<Evening>(), is_standby = false
   for line in report.cut_text("\n\n").0.lines()[1..] {
     heading = line.first_bytes(column).words().list()
-    if not heading.is_empty() {
+    if not heading.is_empty() { is_standby = heading == ["standby"] }
+    if not heading.is_empty() and not is_standby {
       evenings.push(Evening {
         date: heading[1],
         aboard: heading[2],
@@ -460,16 +557,14 @@ fn read_report(report: Str) -> List<Evening> {
 
     if line.size <= column { continue }
     cells = line[column..].words().list()
-    evenings[evenings.size - 1].rows.push(Row {
-      item: cells[0],
-      seen: cells[1],
-      expected: cells[2],
-    })
+    edit evening = evenings[evenings.size - 1]
+    edit rows = if is_standby { evening.standby_rows } else { evening.rows }
+    rows.push(Row { item: cells[0], seen: cells[1], expected: cells[2] })
   }
 
   evenings
 }
 
 fn read_warnings(reply: Str) -> List<Text> {
-  reply.lines().filter(line => line.contains(" was printed for ")).map(line => "{line}")
+  reply.lines().filter(line => line.contains(" was printed ")).map(line => "{line}")
 }
