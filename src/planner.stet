@@ -57,6 +57,25 @@ pub spec fn follows_printed(book: Logbook, night: Night) -> Bool {
   not book.can_play(reserve.show, night.date) or night.bill == reserve
 }
 
+// A printed standby is kept while it can play. Another is chosen just for one that's lost, or for a
+// new show that's waiting for its seas.
+pub spec fn has_right_standby(
+  book: Logbook,
+  expected: History,
+  night: Night,
+  listed: Bill?,
+) -> Bool {
+  bill = night.bill else return listed is none
+  if book.standing_lineup(night.date) is some(held) {
+    reserve = held.standby else return listed is none
+    if book.can_play(reserve.show, night.date) { return listed == reserve }
+  } else if book.can_play(bill.show, night.date) {
+    return listed is none
+  }
+
+  standby.is_freshest(book, expected, bill.show, night.date, listed)
+}
+
 // What really happened is never overridden, so a canceled show isn't expected either.
 spec fn keeps_history(book: Logbook, expected: History) -> Bool {
   every date, outcome in book.history { expected.get(date) == outcome }
@@ -108,6 +127,13 @@ pub fn plan(book: Logbook, dates: Span, assumed_sea: Meters? = none) -> Plan {
     dates.has(date) or is_expected_as_entered(book, result.expected, date)
   }
 
+  claim every night in result.nights {
+    has_right_standby(book, result.expected, night, result.standbys.get(night.date))
+  }
+
+  // No standby is listed without its performers, or in seas that it might not manage.
+  claim every date, bill in result.standbys { book.can_play(bill.show, date) }
+
   var nights = List<Night>(), expected = with_printed_played(book), picks = Map<Date, Int>()
   for date in dates.first.through(dates.last) {
     invariant every night in nights { is_expected(book, expected, night.date, night.bill) }
@@ -142,8 +168,26 @@ pub fn plan(book: Logbook, dates: Span, assumed_sea: Meters? = none) -> Plan {
 
 // A standby adds nothing to what's expected, so these can wait until the shows are settled.
 fn standbys_for(nights: [Night], book: Logbook, expected: History) -> Map<Date, Bill> {
+  proved require every at, night in nights {
+    every earlier in nights[..at] { earlier.date != night.date }
+  }
+
+  claim every night in nights {
+    has_right_standby(book, expected, night, result.get(night.date))
+  }
+
+  claim every date, bill in result { book.can_play(bill.show, date) }
+
   var standbys = Map<Date, Bill>()
-  for night in nights {
+  for at, night in nights {
+    invariant every done in nights[..at] {
+      has_right_standby(book, expected, done, standbys.get(done.date))
+    }
+
+    invariant every date, _ in standbys {
+      any done in nights[..at] { done.date == date }
+    }
+
     previous = previous_standby(night.date, book, standbys)
     if standby_for(night, book, expected, previous) is some(chosen) {
       standbys[night.date] = chosen
@@ -154,6 +198,9 @@ fn standbys_for(nights: [Night], book: Logbook, expected: History) -> Map<Date, 
 }
 
 fn standby_for(night: Night, book: Logbook, expected: History, previous: Name?) -> Bill? {
+  claim has_right_standby(book, expected, night, result)
+  claim if result is some(chosen) { book.can_play(chosen.show, night.date) }
+
   bill = try night.bill
   if not needs_standby(book, bill, night.date) { return none }
   book.ready_standby(night.date)

@@ -25,8 +25,33 @@ pub fn candidates(book: Logbook, first: Name, date: Date) -> List<Name> {
     .keys()
 }
 
+spec fn expected_count(book: Logbook, expected: History, name: Name, date: Date) -> Int {
+  exposure.count(book.groups.values(), expected, :show(name), date)
+}
+
+// No show that qualifies has a lower Expected, and there's no standby only if none qualifies.
+pub spec fn is_freshest(
+  book: Logbook,
+  expected: History,
+  first: Name,
+  date: Date,
+  chosen: Bill?,
+) -> Bool {
+  bill = chosen else return every name, _ in book.shows { not qualifies(book, name, first, date) }
+  qualifies(book, bill.show, first, date)
+    and book.shows.get(bill.show)?.songs == bill.songs
+    and every name, _ in book.shows {
+      if qualifies(book, name, first, date) {
+        expected_count(book, expected, bill.show, date)
+          <= expected_count(book, expected, name, date)
+      }
+    }
+}
+
 // `previous` is the standby of the evening before.
 pub fn choose(book: Logbook, expected: History, first: Name, date: Date, previous: Name?) -> Bill? {
+  claim is_freshest(book, expected, first, date, result)
+
   groups = book.groups.values()
   shows = candidates(book, first, date)
   show = try shows.min_by(
