@@ -441,7 +441,7 @@ test "a fresh show isn't saved for evenings past the forecast" with scenarios {
     lounge("board Nassau --people 5 --on 2025-03-02 --until 2025-03-08")
     lounge("played 2025-03-01 Broadway")
     lounge("sea 2025-03-02 1")
-    expect lounge("plan 2025-03-02..2025-03-03") == """
+    expect lounge("plan 2025-03-02..2025-03-03{each("", " --assume-sea 3")}") == """
       Evening         Aboard  Status  Program  Seen  Expected
       Sun 2025-03-02   1,205  draft   Piano       0         0
       Mon 2025-03-03   1,205  draft   Piano       0     1,205

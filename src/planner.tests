@@ -129,3 +129,27 @@ test "however far ahead each entry is made, a voyage with enough shows has no re
     expect repeats(book.groups.values(), book.history, day(today)) == 0
   }
 }
+
+// The standby needs nobody, so it's never what rules a show out.
+test "assuming a sea chooses the shows that entering it would" (
+  performers: [Notice; 4],
+  seed: Int,
+) {
+  set_time_limit(120s)
+  var rng = random.new(seed), book = Logbook()
+  book.shows["Standby"] = Show {}
+  for at, notice in performers {
+    book.shows["{at}"] = Show {
+      performers: ["{at}"],
+      max_sea: if rng.below(4) == 0 { 1 } else { 2 },
+    }
+
+    book.conditions.enter_performers(notice.span(0), ["{at}"], true)
+    stay = Stay { boards: day(at), leaves: day(at + 1 + rng.below(6)) }
+    book.groups["{at}"] = Group { people: 1 + rng.below(500), stays: [stay] }
+  }
+
+  assumed = plan(book, Notice.week.span(0), assumed_sea: 2)
+  book.conditions.enter_sea(Notice.season.span(0), 2)
+  expect assumed.nights == plan(book, Notice.week.span(0)).nights
+}
