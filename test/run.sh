@@ -35,6 +35,30 @@ END
 lounge print 2025-03-02
 grep -q 'printed  Piano Bar' out
 
+lounge board Tampa --people 900 --on 2025-03-06 --until 2025-03-13
+lounge available 2025-03-06..2025-03-12 Ana Cy Dancers
+lounge print 2025-03-06..2025-03-12 --assume-sea 2.5
+head -n 11 out > start
+diff - start <<'END'
+Evening         Aboard  Status   Program          Seen  Expected
+Thu 2025-03-06     900  printed  Broadway Nights     0         0
+                                   Memory            0         0
+                                   Cabaret           0         0
+                        standby  Piano Bar           0         0
+                                   Memory            0         0
+                                   Imagine           0         0
+Fri 2025-03-07     900  printed  Magic Hour          0         0
+                        standby  Piano Bar           0         0
+                                   Memory            0       900
+                                   Imagine           0         0
+END
+
+lounge sea 2025-03-06 3
+diff - out <<'END'
+Seas on 2025-03-06: 3 m
+Broadway Nights was printed for 2025-03-06, but can't play: seas of 3 m are over its limit of 2.5 m. Piano Bar plays instead.
+END
+
 # An entry is kept even if its reply can't be written.
 if [ -w /dev/full ]; then
   code=0
