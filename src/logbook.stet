@@ -128,7 +128,16 @@ pub fn Logbook.standing_lineup(self, date: Date) -> Lineup? {
 }
 
 // Returns the printed show that goes on, unless the evening has become impossible.
-pub fn Logbook.standing_bill(self, date: Date) -> Bill? { (try @standing_lineup(date)).first() }
+pub fn Logbook.standing_bill(self, date: Date) -> Bill? {
+  claim result
+    == if @printed.get(date) is some(held) and @first_stands(held, date) {
+      Bill { show: held.show, songs: held.songs }
+    } else {
+      @ready_standby(date)
+    }
+
+  (try @standing_lineup(date)).first()
+}
 
 // What the evening holds once this is printed for it: whatever still stands, and the offer in place
 // of the rest. A lost standby stays until there's another, so that it can come back.

@@ -49,7 +49,7 @@ spec fn is_filled_if_open(book: Logbook, assumed_sea: Meters?, night: Night) -> 
 
 // A printed evening keeps its show and its songs for as long as that show stands, and otherwise has
 // its standby's if that can play.
-pub spec fn follows_printed(book: Logbook, night: Night) -> Bool {
+spec fn follows_printed(book: Logbook, night: Night) -> Bool {
   printed = book.printed.get(night.date) else return true
   if book.history.has(night.date) { return true }
   if book.first_stands(printed, night.date) { return night.bill == printed.first() }
@@ -59,12 +59,7 @@ pub spec fn follows_printed(book: Logbook, night: Night) -> Bool {
 
 // A printed standby is kept while it can play. Another is chosen just for one that's lost, or for a
 // new show that's waiting for its seas.
-pub spec fn has_right_standby(
-  book: Logbook,
-  expected: History,
-  night: Night,
-  listed: Bill?,
-) -> Bool {
+spec fn has_right_standby(book: Logbook, expected: History, night: Night, listed: Bill?) -> Bool {
   bill = night.bill else return listed is none
   if book.standing_lineup(night.date) is some(held) {
     reserve = held.standby else return listed is none
