@@ -1,8 +1,7 @@
 # Notes
 
 ## Open questions
-- **Does correcting an older logbook's evening bring it under the rule for corrections?** Not for the shows that it already lists, since the songs that they first had are still unknown. A show that the correction adds is covered, and so is the whole evening after `forget` or `cancel`. The alternative is to hold each show to the songs of its first correction.
-- **Which is "the previous evening's standby" when none is listed for that evening?** The one that's printed for it, if that can play then, even if it has taken over or the evening is recorded. The alternative is to count only a listed one, which could put one show on two rough evenings running.
+- **Should `--show` change an evening that's already printed?** Not while its show or its standby can play, since rule 5 outranks the ticket. Naming another show is refused. Naming the one that goes on is like a plain `plan` or `print`, so it's listed as `printed`, with its printed songs and not its present ones. The alternative is an exception to rule 5 for a named show.
 
 ## Rules that must always hold
 1. A passenger counts as recognizing a show or a song exactly when they're aboard that evening, and were aboard on an earlier evening when it played. Nobody counts twice.
@@ -18,6 +17,8 @@
 11. An entry that leaves a printed evening impossible says so at once.
 12. A show with a sea limit is never newly printed for unentered seas without a standby that can play in any sea.
 13. Nobody has seen a standby until I record it as played.
+14. With `--show`, I get the show that I named or a refusal, never another show in its place.
+15. Naming a show changes no other evening, and nothing else that I entered.
 
 ## Other rules
 - A group is aboard for the evening of the day that it boards, and not for that of the day that it leaves.
@@ -32,11 +33,14 @@
 - A performer who's in no show is refused, as a likely misspelling. So is `show --replace` for a name that isn't in the repertoire, even a retired show's.
 - `played` refuses a date after today's on this computer. Nothing else reads the clock.
 - For a show that's new to an evening's record, `played` takes the songs that were printed for that show and evening, even as the standby, or else the show's present ones. Changing or retiring the show later doesn't change the record.
+- Correcting an older logbook's evening doesn't bring the shows that it already lists under rule 7, since the songs that they first had are still unknown. Each correction starts from their printed songs, or else their present ones. A show that the correction adds is covered, and so is the whole evening after `forget` or `cancel`.
 - Apart from corrections, `retire` and `show --replace` apply to every evening, even a past one. So a retired show has to be added again before `played` takes it for another evening, unless it was printed for that one. And printing a past, unrecorded evening again replaces a show that has since been retired.
 - A canceled evening stays dark until `forget` or `played`. To get another show instead, enter what stops the first.
-- An evening with nobody aboard gets no show, unless one is already printed.
+- An evening with nobody aboard gets no show, unless one is already printed. `--show` is refused for it even then.
+- Naming a show sets aside only its repeats. It still needs its performers and its seas, and in unentered seas one with a limit needs `--assume-sea` and a standby, which is chosen as usual.
 - After `show --replace`, a printed evening keeps its songs, and is judged by the show's present performers and limit.
 - A standby is judged as any printed show is. So one that has been given a limit can't play until seas within it are entered.
+- When no standby is listed for the previous evening, the one that's printed for it counts as "the previous evening's standby" if it can play then, even if it has taken over or that evening is recorded.
 - A lost standby is replaced even if the seas have been entered since, or its first choice no longer has a limit.
 - Each show that's printed for an unrecorded evening has at most one warning: that it can't play, or else which of its printed songs it has lost, in their printed order. Warnings come in date order, a first choice's before its standby's, after an entry that makes their line new and under every `plan` and `print`.
 - `print` gives the warnings that `plan` would. So when it makes a standby the only printed show, it still calls it the standby that once.
