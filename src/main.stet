@@ -56,12 +56,12 @@ type Command =
   | cancel(date: Date)  // record that an evening had, or will have, no show
   | forget(date: Date)  // undo played or cancel
   | seen(date: Date)  // say how many people would recognize each show and song
-  | plan(dates: Span, PlanOptions)  // choose a show for each evening, and save nothing
-  | print(dates: Span, PlanOptions)  // choose as plan does, and hold those evenings from now on
+  | plan(PlanOptions)  // choose a show for each evening, and save nothing
+  | print(PlanOptions)  // choose as plan does, and hold those evenings from now on
 
 fn run(command: Command, path: Path) -> Text {
   // Looking saves nothing, so a draft is never held as if it had been printed.
-  claim if command is :shows | :groups | :possible(_) | :seen(_) | :plan(_, _) {
+  claim if command is :shows | :groups | :possible(_) | :seen(_) | :plan(_) {
     storage.update never called
   }
 
@@ -100,8 +100,8 @@ fn run(command: Command, path: Path) -> Text {
     :cancel(date) => update(path, (edit book) => record.cancel(edit book, date))
     :forget(date) => update(path, (edit book) => record.forget(edit book, date))
     :seen(date) => record.list_seen(load(path), date)
-    :plan(dates, options) => plans.draft(load(path), dates, options)
-    :print(dates, options) => update(path, (edit book) => plans.print(edit book, dates, options))
+    :plan(options) => plans.draft(load(path), options)
+    :print(options) => update(path, (edit book) => plans.print(edit book, options))
   }
 }
 

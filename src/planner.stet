@@ -161,6 +161,16 @@ pub fn plan(book: Logbook, dates: Span, assumed_sea: Meters? = none) -> Plan {
   Plan { nights, expected, standbys }
 }
 
+// Plans one evening with this show in place of the search's pick, if it's among the candidates.
+pub fn plan_with(book: Logbook, date: Date, show: Name, assumed_sea: Meters?) -> Plan? {
+  bill = try candidates(book, assumed_sea, date).first_where(offered => offered.show == show)
+  nights: List<Night> = [Night { date, bill }]
+  var expected = with_printed_played(book)
+  expected[date] = :played(Program.of(bill))
+  standbys = standbys_for(nights, book, expected)
+  Plan { nights, expected, standbys }
+}
+
 // A standby adds nothing to what's expected, so these can wait until the shows are settled.
 fn standbys_for(nights: [Night], book: Logbook, expected: History) -> Map<Date, Bill> {
   proved require every at, night in nights {

@@ -7,22 +7,35 @@ import /src/dates { Span }
 import /src/exposure
 import /src/history { Item, Program }
 import /src/logbook { Logbook, keeps_printed, only_printed_differs }
+import /src/names { Name }
 import /src/planner { Night, Plan, is_expected }
 import /src/repertoire { Lineup, Meters }
 import /src/standby { qualifies }
+import ./named_show
 import ./warnings
 
 pub data PlanOptions {
+  dates: Span,
   assumed_sea: Meters?,  // in unentered seas, allow shows with at least this limit, with a standby
+  show: Name?,           // give one evening this show, in place of the freshest
+} where show is none or dates.first == dates.last, "--show is for one evening"
+
+pub PlanOptions is cli.Cli {
+  dates as "DATES"
+  assumed_sea as "--assume-sea METERS"
+  show as "--show NAME"
 }
 
-pub PlanOptions is cli.Cli { assumed_sea as "--assume-sea METERS" }
-
-pub fn draft(book: Logbook, dates: Span, options: PlanOptions) -> Text {
-  report(book, planner.plan(book, dates, options.assumed_sea)) + footnotes(book, dates)
+fn choose(book: Logbook, options: PlanOptions) -> Plan {
+  show = options.show else return planner.plan(book, options.dates, options.assumed_sea)
+  named_show.plan(book, options.dates.first, show, options.assumed_sea)
 }
 
-pub fn print(edit book: Logbook, dates: Span, options: PlanOptions) -> Text {
+pub fn draft(book: Logbook, options: PlanOptions) -> Text {
+  report(book, choose(book, options)) + footnotes(book, options.dates)
+}
+
+pub fn print(edit book: Logbook, options: PlanOptions) -> Text {
   claim keeps_printed(old book, book)
 
   // Whatever is newly printed can play, or else waits only for its seas and has a standby that can
@@ -33,14 +46,19 @@ pub fn print(edit book: Logbook, dates: Span, options: PlanOptions) -> Text {
 
   // It makes the choices that `draft` would. Each evening that isn't recorded then holds just the
   // shows and the songs that the report lists for it, and nothing else changes.
-  spec drafted = planner.plan(old book, dates, options.assumed_sea)
-  claim result == report(book, drafted) + footnotes(old book, dates)
-  claim every night in drafted.nights {
-    book.history.has(night.date) or holds_as_listed(old book, book, drafted, night)
+  spec drafted = choose(old book, options)
+  claim if succeeds {
+    result == report(book, drafted) + footnotes(old book, options.dates)
+  }
+
+  claim if succeeds {
+    every night in drafted.nights {
+      book.history.has(night.date) or holds_as_listed(old book, book, drafted, night)
+    }
   }
 
   claim every date: Date {
-    if dates.has(date) and not book.history.has(date) {
+    if succeeds and options.dates.has(date) and not book.history.has(date) {
       is_expected(book, drafted.expected, date, book.standing_bill(date))
     } else {
       book.printed.get(date) == (old book).printed.get(date)
@@ -49,8 +67,10 @@ pub fn print(edit book: Logbook, dates: Span, options: PlanOptions) -> Text {
 
   claim only_printed_differs(old book, book)
 
-  plan = planner.plan(book, dates, options.assumed_sea)
-  notes = footnotes(book, dates)  // These come first, to say why a printed show is being replaced.
+  plan = choose(book, options)
+
+  // These come first, to say why a printed show is being replaced.
+  notes = footnotes(book, options.dates)
   hold(edit book, plan)
   report(book, plan) + notes
 }
