@@ -2,7 +2,7 @@
 import server/scenarios {
   CommandResult, check_all_or_nothing, check_concurrent, read_file, run_command, write_file,
 }
-import ./model { Model, Step }
+import ./model { Act, Model, Step }
 
 fn with_lounge(scene: fn()) { scenarios.run(main, autostart: false, scene) }
 
@@ -1291,6 +1291,23 @@ test "any entries after printing past the forecast agree with the model" (steps:
     for step in steps {
       week.apply(if are_for_one_evening { step.on(2) } else { step })
       week.check_plans()
+    }
+
+    week.check_week()
+  })
+}
+
+// Few generated steps name a show for an evening that's open to it.
+test "naming a show after any entries agrees with the model" (entries: [(Step, Act); 10])
+    with scenarios {
+  set_time_limit(120s)
+  has_forecast = each(false, true)
+  with_lounge(() => {
+    var week = Model(has_forecast)
+    for at, (step, act) in entries {
+      day = 2 + at % 3
+      week.apply(step.on(day))
+      week.apply(:print_named(day, act, 2))
     }
 
     week.check_week()

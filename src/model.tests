@@ -11,11 +11,11 @@ data Days { first: Day, count: Few }
 
 fn Days.list(self) -> List<Int> { List.filled_by(@count, at => @first + at) }
 
-table Act | songs: Str | performers: Str | max_sea: Int? {
-  revue   | "x y"      | "Ana Bo"        | 2
-  piano   | "y z"      | "Ana"           | none
-  magic   | ""         | "Bo"            | 3
-  quiz    | ""         | "Bo"            | none
+pub table Act | songs: Str | performers: Str | max_sea: Int? {
+  revue       | "x y"      | "Ana Bo"        | 2
+  piano       | "y z"      | "Ana"           | none
+  magic       | ""         | "Bo"            | 3
+  quiz        | ""         | "Bo"            | none
 }
 
 type Song = x | y | z | encore
@@ -40,6 +40,7 @@ pub type Step =
   | cancel(Day)
   | forget(Day)
   | print(Days, assumed_sea: Few?)
+  | print_named(Day, Act, assumed_sea: Few?)
 
 // Moves an entry about an evening to this one.
 pub fn Step.on(self, day: Day) -> Step {
@@ -51,6 +52,7 @@ pub fn Step.on(self, day: Day) -> Step {
     :cancel(_) => :cancel(day)
     :forget(_) => :forget(day)
     :print(_, assumed_sea) => :print(days, assumed_sea)
+    :print_named(_, act, assumed_sea) => :print_named(day, act, assumed_sea)
     else => self
   }
 }
@@ -167,6 +169,7 @@ pub fn Model.apply(edit self, step: Step) {
       expect_refusal("forget {date(day)}")
     }
     :print(days, assumed_sea) => return @print(days.list(), assumed_sea)
+    :print_named(day, act, assumed_sea) => return @print_named(day, act, assumed_sea)
   }
 
   // The director is told at once of each warning that the step has made new.
@@ -329,14 +332,34 @@ fn Model.unlist(edit self, day: Int, except: [Act]) {
   @first_recorded.retain((key, _) => key.0 != day or except.has(key.1))
 }
 
-fn option(assumed_sea: Few?) -> Text {
-  if assumed_sea is some(height) { " --assume-sea {height}" } else { "" }
+fn options(assumed_sea: Few?, named: Act?) -> Text {
+  sea = if assumed_sea is some(height) { " --assume-sea {height}" } else { "" }
+  if named is some(act) { "{sea} --show {act.name.upper_ascii()}" } else { sea }
+}
+
+fn Model.print_named(edit self, day: Int, act: Act, assumed_sea: Few?) {
+  if not @can_name(act, day, assumed_sea) {
+    for verb in ["plan", "print"] {
+      expect_refusal("{verb} {date(day)}{options(assumed_sea, act)}")
+    }
+
+    return
+  }
+
+  @print([day], assumed_sea, named: act)
+  expect @standing(day)?.act == act
+}
+
+fn Model.can_name(self, act: Act, day: Int, assumed_sea: Few?) -> Bool {
+  if @performed.has(day) or @aboard(day) == 0 { return false }
+  if @standing(day) is some(printed) { return printed.act == act }
+  @can_choose(act, day, assumed_sea)
 }
 
 // Its warnings are those from before it, and no others.
-fn Model.print(edit self, days: [Int], assumed_sea: Few?) {
-  drafted = @check_plan(days, assumed_sea)
-  report = lounge("print {dates(days)}{option(assumed_sea)}")
+fn Model.print(edit self, days: [Int], assumed_sea: Few?, named: Act? = none) {
+  drafted = @check_plan(days, assumed_sea, named)
+  report = lounge("print {dates(days)}{options(assumed_sea, named)}")
   expect read_warnings(report) == @warnings()
   for day in days {
     if @performed.has(day) { continue }
@@ -375,9 +398,9 @@ fn Model.check_seen(self, day: Int) {
   }
 }
 
-fn Model.check_plan(self, days: [Int], assumed_sea: Few?) -> Map<Int, Choice> {
+fn Model.check_plan(self, days: [Int], assumed_sea: Few?, named: Act? = none) -> Map<Int, Choice> {
   saved = read_file("lounge.json")
-  report = lounge("plan {dates(days)}{option(assumed_sea)}")
+  report = lounge("plan {dates(days)}{options(assumed_sea, named)}")
   expect read_file("lounge.json") == saved
   expect read_warnings(report) == @warnings()
 
