@@ -59,7 +59,12 @@ spec fn follows_printed(book: Logbook, night: Night) -> Bool {
 
 // A printed standby is kept while it can play. Another is chosen just for one that's lost, or for a
 // new show that's waiting for its seas.
-spec fn has_right_standby(book: Logbook, expected: History, night: Night, listed: Bill?) -> Bool {
+pub spec fn has_right_standby(
+  book: Logbook,
+  expected: History,
+  night: Night,
+  listed: Bill?,
+) -> Bool {
   bill = night.bill else return listed is none
   if book.standing_lineup(night.date) is some(held) {
     reserve = held.standby else return listed is none
@@ -85,7 +90,7 @@ spec fn is_printed_or_current(book: Logbook, assumed_sea: Meters?, night: Night)
       and any _, group in book.groups { group.is_aboard(night.date) })
 }
 
-spec fn is_allowed(book: Logbook, assumed_sea: Meters?, night: Night) -> Bool {
+pub spec fn is_allowed(book: Logbook, assumed_sea: Meters?, night: Night) -> Bool {
   is_possible(book, night)
     and is_filled_if_open(book, assumed_sea, night)
     and follows_printed(book, night)
@@ -161,8 +166,40 @@ pub fn plan(book: Logbook, dates: Span, assumed_sea: Meters? = none) -> Plan {
   Plan { nights, expected, standbys }
 }
 
+// The evening isn't recorded, and either goes on with this show as printed or can be given it.
+pub spec fn is_open_to(book: Logbook, assumed_sea: Meters?, show: Name, date: Date) -> Bool {
+  if book.history.has(date) { return false }
+  if book.standing_bill(date) is some(printed) { return printed.show == show }
+  is_eligible(book, assumed_sea, show, date)
+    and any _, group in book.groups { group.is_aboard(date) }
+}
+
+// The plan is for just this evening, has this show, and keeps every rule that `plan` claims.
+pub spec fn gives_show(
+  book: Logbook,
+  assumed_sea: Meters?,
+  show: Name,
+  date: Date,
+  planned: Plan,
+) -> Bool {
+  [night] = planned.nights else return false
+  night.date == date
+    and night.bill?.show == show
+    and is_allowed(book, assumed_sea, night)
+    and keeps_history(book, planned.expected)
+    and is_expected(book, planned.expected, date, night.bill)
+    and (every other: Date {
+      other == date or is_expected_as_entered(book, planned.expected, other)
+    })
+    and has_right_standby(book, planned.expected, night, planned.standbys.get(date))
+    and every evening, bill in planned.standbys { book.can_play(bill.show, evening) }
+}
+
 // Plans one evening with this show in place of the search's pick, if it's among the candidates.
 pub fn plan_with(book: Logbook, date: Date, show: Name, assumed_sea: Meters?) -> Plan? {
+  claim (result is not none) == is_open_to(book, assumed_sea, show, date)
+  claim if result is some(planned) { gives_show(book, assumed_sea, show, date, planned) }
+
   bill = try candidates(book, assumed_sea, date).first_where(offered => offered.show == show)
   nights: List<Night> = [Night { date, bill }]
   var expected = with_printed_played(book)
@@ -247,6 +284,9 @@ fn with_printed_played(book: Logbook) -> History {
 fn candidates(book: Logbook, assumed_sea: Meters?, date: Date) -> List<Bill> {
   claim every offered in result { is_allowed(book, assumed_sea, Night { date, bill: offered }) }
   claim if result.is_empty() { is_allowed(book, assumed_sea, Night { date, bill: none }) }
+  claim every show: Name {
+    result.any(offered => offered.show == show) == is_open_to(book, assumed_sea, show, date)
+  }
 
   if book.history.has(date) { return [] }
   if book.standing_bill(date) is some(bill) { return [bill] }

@@ -2,12 +2,16 @@
 import time { Date }
 import /src/logbook { Logbook }
 import /src/names { Name }
-import /src/planner { Plan }
+import /src/planner { Plan, gives_show, is_open_to }
 import /src/repertoire { Meters }
 import ./shows
 import ./wording { Refusal, explain }
 
 pub fn plan(book: Logbook, date: Date, typed: Name, assumed_sea: Meters?) -> Plan {
+  spec named = book.show_names().spell(typed)
+  claim succeeds == (book.has_audience(date) and is_open_to(book, assumed_sea, named, date))
+  claim if succeeds { gives_show(book, assumed_sea, named, date, result) }
+
   name = book.show_names().spell(typed)
   if not book.shows.has(name) { fail shows.unknown(name) }
   if book.history.get(date) is some(outcome) {

@@ -8,7 +8,7 @@ import /src/exposure
 import /src/history { Item, Program }
 import /src/logbook { Logbook, keeps_printed, only_printed_differs }
 import /src/names { Name }
-import /src/planner { Night, Plan, is_expected }
+import /src/planner { Night, Plan, gives_show, is_expected, is_open_to }
 import /src/repertoire { Lineup, Meters }
 import /src/standby { qualifies }
 import ./named_show
@@ -27,6 +27,15 @@ pub PlanOptions is cli.Cli {
 }
 
 fn choose(book: Logbook, options: PlanOptions) -> Plan {
+  spec date = options.dates.first
+  claim if options.show is some(typed) {
+    named = book.show_names().spell(typed)
+    succeeds == (book.has_audience(date) and is_open_to(book, options.assumed_sea, named, date))
+      and if succeeds { gives_show(book, options.assumed_sea, named, date, result) }
+  } else {
+    succeeds and identical(result, planner.plan(book, options.dates, options.assumed_sea))
+  }
+
   show = options.show else return planner.plan(book, options.dates, options.assumed_sea)
   named_show.plan(book, options.dates.first, show, options.assumed_sea)
 }
@@ -67,11 +76,30 @@ pub fn print(edit book: Logbook, options: PlanOptions) -> Text {
 
   claim only_printed_differs(old book, book)
 
+  // Only a named show is refused, and otherwise it's the one that goes on.
+  claim if fails { options.show is not none and identical(book, old book) }
+  claim if succeeds and options.show is some(typed) {
+    book.standing_bill(options.dates.first)?.show == (old book).show_names().spell(typed)
+  }
+
   plan = choose(book, options)
+  prove every night in plan.nights { planner.is_allowed(book, options.assumed_sea, night) }
+  prove every night in plan.nights { is_expected(book, plan.expected, night.date, night.bill) }
+  prove every night in plan.nights {
+    planner.has_right_standby(book, plan.expected, night, plan.standbys.get(night.date))
+  }
+
+  prove every date: Date {
+    options.dates.has(date) == any night in plan.nights { night.date == date }
+  }
 
   // These come first, to say why a printed show is being replaced.
   notes = footnotes(book, options.dates)
   hold(edit book, plan)
+  prove every night in plan.nights {
+    book.history.has(night.date) or holds_as_listed(old book, book, plan, night)
+  }
+
   report(book, plan) + notes
 }
 
