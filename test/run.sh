@@ -59,6 +59,20 @@ Seas on 2025-03-06: 3 m
 Broadway Nights was printed for 2025-03-06, but can't play: seas of 3 m are over its limit of 2.5 m. Piano Bar plays instead.
 END
 
+for name in Comedy Jazz Quiz Tango; do lounge show $name; done
+lounge board Cozumel --people 1000 --on 2025-03-13 --until 2025-03-20
+lounge available 2025-03-13..2025-03-19 Ana Cy Dancers
+lounge sea 2025-03-13..2025-03-19 1
+lounge print 2025-03-19 --show "Broadway Nights"
+lounge print 2025-03-13..2025-03-19
+[ "$(grep -c 'printed  [A-Za-z ]* 0  *0$' out)" = 7 ]
+grep -A 2 '^Wed' out > farewell
+diff - farewell <<'END'
+Wed 2025-03-19   1,000  printed  Broadway Nights     0         0
+                                   Memory            0     1,000
+                                   Cabaret           0         0
+END
+
 # An entry is kept even if its reply can't be written.
 if [ -w /dev/full ]; then
   code=0

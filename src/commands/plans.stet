@@ -83,6 +83,8 @@ pub fn print(edit book: Logbook, options: PlanOptions) -> Text {
   }
 
   plan = choose(book, options)
+
+  // With or without a named show, the plan follows the same rules.
   prove every night in plan.nights { planner.is_allowed(book, options.assumed_sea, night) }
   prove every night in plan.nights { is_expected(book, plan.expected, night.date, night.bill) }
   prove every night in plan.nights {
