@@ -40,3 +40,50 @@ Each of these follows README.md or NOTES.md, but could hurt. Unless it says othe
 4. **A farewell show isn't kept for the farewell.** With Farewell and five other shows, and Farewell named for the 7th, the week's one repeat is put on the farewell night: Farewell also opens the week. With Farewell, Spare and six shows that have a limit, printing the week with `--assume-sea` makes Farewell the standby on five earlier evenings. Should a named show be the last to be used elsewhere?
 5. **Printing the farewell first can leave it with a stale standby.** Add shows A to H, and Farewell with `--max-sea 2`. Name it for the 7th with `--assume-sea 1`, and its standby is A. Printing the week then puts A on the 6th, and leaves G and H unused. In a storm, everyone sees A two nights running. Should other evenings avoid a printed standby when that costs nothing?
 6. **Giving a printed show any limit unseats it while its seas are unentered.** Add A with `--max-sea 2`, B and C. Print B for the 7th, and run `show B --replace --max-sea 6`, which warns that B can't play. `print 2025-03-07 --assume-sea 1` then replaces B with A, whose limit is lower, and a standby. Should B stay, and get the standby?
+
+## 2027-01-08, at b63e2a3
+
+A second look at the same code, where the review above didn't go. I found two small bugs in matching names, and no lost entry or panic. The slow planning above is still open.
+
+Tried, on the built program:
+- 200 random logbooks written by five earlier versions, with look-alike names. After this version saved them, `seen`, `possible`, `shows` and `groups` gave the same answers.
+- 750 voyages of 7 to 14 nights, with guest acts aboard for one to four nights, built so that a plan with no repeats exists. It was found every time.
+- 400 seasons entered day by day, against taking the freshest show each night. The planner had fewer repeats in 105 and more in 47, and 1% fewer in all.
+- Five years of daily entries, and 200 shows, with `--assume-sea`. Each week was planned in under 5 s.
+- Odd options, numbers and dates, names in other alphabets, and logbooks edited by hand.
+- Killing a `print`, replacing or removing the logbook during one, and a save that runs out of room.
+
+Below, one group G of 1,000 is aboard for the seven evenings from 2025-03-01, unless it says otherwise.
+
+### Bug 1: a Turkish name in capitals is another name, so a repeat counts as unseen
+
+    lounge show Gece -s "Kış Güneşi"
+    lounge show Pop -s "KIŞ GÜNEŞİ"
+    lounge show Jazz -s Summertime
+    lounge played 2025-03-01 Gece
+    lounge print 2025-03-02
+
+**Right:** 1,000 have heard Pop's song, so Jazz is printed, as it is when Pop's song is typed "kış güneşi". NOTES.md says that names ignore case, and that songs with one name are one song.
+
+**Seen:** Pop is printed, and its song has Seen 0 and Expected 0, with no warning. In the same way, `board İzmir` and `board İZMİR` are both accepted, so those people count twice. And with Işık in one show and IŞIK in another, both available, `unavailable 2025-03-01 Işık` leaves the second show to be printed. German, Greek and Russian capitals matched.
+
+### Bug 2: a pasted name with an invisible direction mark is refused
+
+In bash:
+
+    lounge show Gala
+    lounge played 2025-03-01 $'Gala\u200e'
+
+**Right:** Gala is recorded, as it is with a zero-width space in that place. NOTES.md says that names ignore invisible characters, and this one often comes with text that's copied from a web page or a chat.
+
+**Seen:** exit 2, with "a name can't be blank or hold control characters", for a name that looks just like "Gala". U+200F and U+061C, which come with Hebrew and Arabic text, are refused too. Nothing is lost, and retyping the name works.
+
+### For the owner to decide
+
+Each of these follows README.md or NOTES.md, but could hurt.
+
+1. **Changing a show's songs can drop its sea limit and its performers.** Add `show Aerial -s X -p Ana --max-sea 2`, and enter seas of 5 m and Ana as unavailable for the 1st. `show Aerial -s X -s Y` answers "To change it, add --replace". Do just that, and `print 2025-03-01` holds Aerial, in 5 m seas and without Ana. The only sign is the reply, "Aerial (any sea)". An evening that was already printed gets no storm warning either. Should `--replace` keep what isn't given, or say what it drops?
+2. **A standby is often a show that's printed for later in the same week, with fresh ones to spare.** Add L1 to L3 with `--max-sea 2`, and then A to H. `print 2025-03-01..2025-03-07 --assume-sea 1` makes A and B the standbys for the 1st and 2nd, and also prints them for the 3rd and 4th. F, G and H go unused. After `sea 2025-03-01..2025-03-03 4`, everyone gets A, B, A, B, and printing again can't change it. Should a tie between standbys go to a show that isn't planned for later?
+3. **A standby's songs don't count.** Add Gala and Unplugged, each with songs X and Y, then Dance with `--max-sea 2`, and Jazz with song Z. Gala plays on the 1st. `plan 2025-03-02 --assume-sea 1` makes Unplugged the standby, though everyone has heard all of its songs and nobody has heard Jazz's. Should songs weigh as they do for a first choice?
+4. **Mending a misspelled name makes it unseen.** Add `show Brodway -s Memroy`, and record it for the 1st. After `show Brodway --replace -s Memory`, the song's Seen on the 2nd is 0. After retiring Brodway and adding Broadway, so is the show's. Nothing says so, and each past evening has to be entered again. Should there be a way to rename?
+5. **Two passengers can make 998 see one show two nights running.** Keep G aboard until the 15th, and add A to G. Split off two people who leave on the 7th and rejoin on the 8th. The fortnight's plan has A on both the 7th and the 8th, so that those two get their fresh show as early as possible. A later night would give the same number of repeats. Should a long gap outrank putting repeats off?
