@@ -58,6 +58,30 @@ test "shows are added, replaced and retired" with scenarios {
   })
 }
 
+test "changing a show's songs keeps its performers and its limit" with scenarios {
+  with_lounge(() => {
+    lounge("show Aerial -s Fly -s Soar -p Ana --max-sea 2")
+    lounge("show Quiz")
+    lounge("board Miami --people 1000 --on 2025-03-01 --until 2025-03-04")
+    lounge("played 2025-03-01 Quiz")
+    lounge("sea 2025-03-02 5")
+    lounge("available 2025-03-02 Ana")
+    lounge("sea 2025-03-03 1")
+    lounge("unavailable 2025-03-03 Ana")
+    expect lounge("show Aerial --replace -s Fly -s Rise") == """
+      Aerial (seas up to 2 m)
+        Performers: Ana
+        Songs: Fly, Rise
+      """
+
+    expect lounge("print 2025-03-02..2025-03-03") == """
+      Evening         Aboard  Status   Program   Seen  Expected
+      Sun 2025-03-02   1,000  printed  Quiz     1,000     1,000
+      Mon 2025-03-03   1,000  printed  Quiz     1,000     1,000
+      """
+  })
+}
+
 test "--replace refuses a show that's misspelled or retired" with scenarios {
   with_lounge(() => {
     set_sail()
