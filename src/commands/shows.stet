@@ -1,7 +1,7 @@
 // The commands that keep the repertoire.
 import cli
 import /src/logbook { Logbook, only_shows_differ }
-import /src/names { Name, NewName }
+import /src/names { Name, NewName, Speller }
 import /src/repertoire { Meters, Show }
 import ./wording { Refusal, meters }
 
@@ -25,6 +25,10 @@ spec fn changes_only(was: Logbook, now: Logbook, name: Name) -> Bool {
   }
 }
 
+spec fn is_list_as_asked(was: [Name], now: [Name], given: [Name], known: Speller) -> Bool {
+  if given.is_empty() { now == was } else { now == known.spell_all(given) }
+}
+
 pub fn add(edit book: Logbook, typed: Name, options: ShowOptions) -> Text {
   spec named = (old book).show_names().spell(typed)
   claim succeeds == (options.replace == (old book).shows.has(named))
@@ -36,11 +40,19 @@ pub fn add(edit book: Logbook, typed: Name, options: ShowOptions) -> Text {
   }
 
   claim every show, was in (old book).shows { options.replace or book.shows.get(show) == was }
+
+  // Each part is as it was given, or else as it was. A new show starts with none of them.
+  spec earlier = (old book).shows.get(named) else Show {}
   claim if succeeds {
-    book.shows.get(named) is some(added)
-      and added.songs == (old book).song_names().spell_all(options.songs)
-      and added.performers == (old book).performer_names().spell_all(options.performers)
-      and added.max_sea == options.max_sea
+    book.shows.get(named) is some(now)
+      and is_list_as_asked(earlier.songs, now.songs, options.songs, (old book).song_names())
+      and is_list_as_asked(
+        earlier.performers,
+        now.performers,
+        options.performers,
+        (old book).performer_names(),
+      )
+      and now.max_sea == (options.max_sea else earlier.max_sea)
   }
 
   name = book.show_names().spell(typed)
