@@ -12,7 +12,7 @@
 6. Nothing that I entered is lost or half saved, even in a power cut or with two terminals open.
 7. Changing or retiring a show never changes what a correction records for an evening that already lists it, within the limit that README.md gives for older logbooks.
 8. An older logbook still opens, with the same counts.
-9. `--replace` never adds a show.
+9. `--replace` never adds a show, and never changes a part of one that I didn't give or clear.
 10. Only `show` and `board` start a logbook.
 11. An entry that leaves a printed evening impossible says so at once.
 12. A show with a sea limit is never newly printed for unentered seas without a standby that can play in any sea.

@@ -39,7 +39,7 @@ Options is cli.Cli { logbook as "--logbook FILE", command as "COMMAND" }
 type Names = List<Name> where it.size > 0
 
 type Command =
-  | show(name: NewName, ShowOptions)  // add a show to the repertoire
+  | show(name: NewName, ShowOptions)  // add a show to the repertoire, or change one
   | retire(show: Name)  // take a show out of the repertoire
   | shows  // list the repertoire
   | board(group: NewName, BoardOptions)  // add a group of passengers

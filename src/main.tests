@@ -49,7 +49,7 @@ test "shows are added, replaced and retired" with scenarios {
       """
 
     expect_refusal("show piano", "there's already a show called Piano. To change it, add --replace")
-    lounge("show piano --replace")
+    lounge("show piano --replace --no-songs --no-performers")
     lounge("retire broadway")
     expect_refusal("retire Broadway", "there's no show called Broadway")
     expect lounge("shows") == "Piano (any sea)"
@@ -79,6 +79,53 @@ test "changing a show's songs keeps its performers and its limit" with scenarios
       Sun 2025-03-02   1,000  printed  Quiz     1,000     1,000
       Mon 2025-03-03   1,000  printed  Quiz     1,000     1,000
       """
+  })
+}
+
+test "--replace changes just the parts that are given or cleared" with scenarios {
+  (songs, songs_line) =
+    each(("", "\n  Songs: X, Y"), (" -s Z", "\n  Songs: Z"), (" --no-songs", ""))
+  (performers, performers_line) = each(
+    ("", "\n  Performers: Ana, Bo"),
+    (" -p Cy", "\n  Performers: Cy"),
+    (" --no-performers", ""),
+  )
+
+  (limit, seas) =
+    each(("", "seas up to 2 m"), (" --max-sea 0", "seas up to 0 m"), (" --any-sea", "any sea"))
+  with_lounge(() => {
+    lounge("show Aerial -s X -s Y -p Ana -p Bo --max-sea 2")
+    listed = "Aerial ({seas}){performers_line}{songs_line}"
+    expect lounge("show Aerial --replace{songs}{performers}{limit}") == listed
+    expect lounge("shows") == listed
+  })
+}
+
+test "clearing does nothing for a new show" with scenarios {
+  with_lounge(() => {
+    lounge("show Quiz")
+    expect lounge("show Jazz -s X --no-performers --any-sea") == "Jazz (any sea)\n  Songs: X"
+    expect lounge("show Mime --no-songs --max-sea 2") == "Mime (seas up to 2 m)"
+    expect_refusal(
+      "show Mime --any-sea",
+      "there's already a show called Mime. To change it, add --replace",
+    )
+  })
+}
+
+test "giving and clearing the same part is a wrong command line" with scenarios {
+  (parts, message) = each(
+    ("--no-songs -s X", "--no-songs can't go with --song"),
+    ("-p Ana --no-performers", "--no-performers can't go with --performer"),
+    ("--any-sea --max-sea 3", "--any-sea can't go with --max-sea"),
+  )
+
+  with_lounge(() => {
+    lounge("show Aerial -s Fly -p Ana --max-sea 2")
+    saved = read_file("lounge.json")
+    expect run_command("show {each("Aerial --replace", "Quiz")} {parts}")
+      == CommandResult { exit_code: 2, stderr: "lounge: {message} (see --help)\n" }
+    expect read_file("lounge.json") == saved
   })
 }
 
@@ -554,7 +601,7 @@ test "a printed evening holds when it becomes a repeat, or its show gets new son
     set_sail()
     lounge("print 2025-03-03")
     lounge("played 2025-03-02 Broadway")
-    lounge("show Broadway --replace -s Tomorrow -p Ana")
+    lounge("show Broadway --replace -s Tomorrow")
     expect lounge("{each("plan", "print")} 2025-03-03") == """
       Evening         Aboard  Status   Program     Seen  Expected
       Mon 2025-03-03   1,500  printed  Broadway   1,200     1,200
@@ -655,7 +702,7 @@ test "lost songs are reported while their evening can play, in date order with t
     lounge("sea 2025-03-02..2025-03-04 2")
     lounge("sea 2025-03-03 1")
     too_rough = "but can't play: seas of 2 m are over its limit of 1 m."
-    expect lounge("show Revue --replace -s CABARET --max-sea 1").lines()[2..] == [
+    expect lounge("show Revue --replace -s CABARET --max-sea 1").lines()[3..] == [
       "Revue was printed for 2025-03-02, {too_rough}",
       lost_duet,
       "Revue was printed for 2025-03-04, {too_rough}",
@@ -891,9 +938,9 @@ test "a lost standby is replaced if there's another, and otherwise can come back
 
     // With a limit, Piano can't play in unentered seas. Without one, Revue isn't its own standby.
     lounge("show Piano --replace --max-sea 9")
-    lounge("show Revue --replace")
+    lounge("show Revue --replace --any-sea")
     expect lineups("print 2025-03-03") == "printed Revue, standby Quiz"
-    lounge("show Piano --replace")
+    lounge("show Piano --replace --any-sea")
     expect lineups("plan 2025-03-03") == "printed Revue, standby Quiz"
   })
 }

@@ -25,6 +25,9 @@ table Performer | text: Str {
   bo            | "Bo"
 }
 
+// What `show` is told about one part of a show. An act that lacks the part gives nothing.
+type Part = omitted | cleared | taken_from(Act)
+
 // A step picks its group by position among those that there are, so that it seldom misses.
 pub type Step =
   | board(on: Day, nights: Few, people: Few)
@@ -34,7 +37,7 @@ pub type Step =
   | remove(group: Few)
   | sea(Days, Few)
   | available(Days, Performer, Bool)
-  | show(Act, songs_of: Act, needs_of: Act)
+  | show(Act, songs: Part, performers: Part, limit: Part)
   | retire(Act)
   | played(Day, Act, second: Act?, skip: Song?, add: Song?)
   | cancel(Day)
@@ -57,8 +60,8 @@ pub fn Step.on(self, day: Day) -> Step {
   }
 }
 
-// A show that's replaced takes the songs of one act, and the performers and the limit of another.
-data Version { songs_of: Act, needs_of: Act }
+// A show as it now stands.
+data Version { songs: Text = "", performers: Text = "", max_sea: Int? = none }
 
 data Billing { act: Act, items: List<Text> }
 
@@ -90,7 +93,10 @@ pub type Model {
 // Starts with enough entered that most evenings can have a show.
 pub fn Model.new(has_forecast: Bool) -> Model {
   var model = Model {}
-  for act in Act.all { model.show(act, Version { songs_of: act, needs_of: act }) }
+  for act in Act.all {
+    model.show(act, :taken_from(act), :taken_from(act), :taken_from(act))
+  }
+
   if has_forecast {
     lounge("sea {date(1)}..{date(5)} 1")
     for day in 1..=5 { model.seas[day] = 1 }
@@ -147,7 +153,7 @@ pub fn Model.apply(edit self, step: Step) {
     }
     :available(days, performer, is_available) =>
       @enter_performer(days.list(), performer.text, is_available)
-    :show(act, songs_of, needs_of) => @show(act, Version { songs_of, needs_of })
+    :show(act, songs, performers, limit) => @show(act, songs, performers, limit)
     :retire(act) => if @repertoire.has(act) {
       @enter("retire {act.name.upper_ascii()}")
       @repertoire.retain((other, _) => other != act)
@@ -267,7 +273,7 @@ fn Model.remove(edit self, group: Str) {
 fn Model.enter_performer(edit self, days: [Int], performer: Str, is_available: Bool) {
   verb = if is_available { "available" } else { "unavailable" }
   command = "{verb} {dates(days)} {performer.upper_ascii()}"
-  if not @repertoire.any((_, version) => version.needs_of.performers.words().has(performer)) {
+  if not @repertoire.any((_, version) => version.performers.words().has(performer)) {
     return expect_refusal(command)
   }
 
@@ -278,11 +284,32 @@ fn Model.enter_performer(edit self, days: [Int], performer: Str, is_available: B
   }
 }
 
-fn Model.show(edit self, act: Act, version: Version) {
-  var command = "show {act.name}"
-  for song in version.songs_of.songs.words() { command.add(" -s {song}") }
-  for performer in version.needs_of.performers.words() { command.add(" -p {performer}") }
-  if version.needs_of.max_sea is some(limit) { command.add(" --max-sea {limit}") }
+fn Model.show(edit self, act: Act, songs: Part, performers: Part, limit: Part) {
+  var command = "show {act.name}", version = @repertoire.get(act) else Version {}
+  if songs is :cleared {
+    command.add(" --no-songs")
+    version.songs = ""
+  } else if songs is :taken_from(other) and other.songs != "" {
+    for song in other.songs.words() { command.add(" -s {song}") }
+    version.songs = other.songs
+  }
+
+  if performers is :cleared {
+    command.add(" --no-performers")
+    version.performers = ""
+  } else if performers is :taken_from(other) {
+    for performer in other.performers.words() { command.add(" -p {performer}") }
+    version.performers = other.performers
+  }
+
+  if limit is :cleared {
+    command.add(" --any-sea")
+    version.max_sea = none
+  } else if limit is :taken_from(other) and other.max_sea is some(height) {
+    command.add(" --max-sea {height}")
+    version.max_sea = height
+  }
+
   if @repertoire.has(act) {
     expect_refusal(command)
     command.add(" --replace")
@@ -448,7 +475,7 @@ fn Model.standby(self, day: Int, first: Act, previous: Act?, as_planned: Model) 
   if @first_stands(day) {
     if not @standbys.has(day) { return none }
     if @playable_standby(day) is some(held) { return held }
-  } else if @seas.has(day) or @repertoire[first].needs_of.max_sea is none {
+  } else if @seas.has(day) or @repertoire[first].max_sea is none {
     return none
   }
 
@@ -460,8 +487,7 @@ fn Model.standby(self, day: Int, first: Act, previous: Act?, as_planned: Model) 
 }
 
 fn Model.any_sea_acts(self, day: Int) -> List<Act> {
-  @repertoire.keys()
-    .filter(act => @repertoire[act].needs_of.max_sea is none and @can_play(act, day))
+  @repertoire.keys().filter(act => @repertoire[act].max_sea is none and @can_play(act, day))
 }
 
 fn Model.playable_standby(self, day: Int) -> Billing? {
@@ -504,13 +530,13 @@ fn Model.status(self, day: Int, assumed_sea: Few?) -> Str {
 
 // A show in the repertoire, and then its present songs.
 fn Model.items(self, act: Act) -> List<Text> {
-  "{act.name} {@repertoire[act].songs_of.songs}".words().map(word => "{word}")
+  "{act.name} {@repertoire[act].songs}".words().map(word => "{word}")
 }
 
 fn Model.can_play(self, act: Act, day: Int) -> Bool { @hindrance(act, day) is none }
 
 fn Model.hindrance(self, act: Act, day: Int, assumed_sea: Int? = none) -> Text? {
-  needs = @repertoire.get(act)?.needs_of else return "it's out of the repertoire"
+  needs = @repertoire.get(act) else return "it's out of the repertoire"
   for performer in needs.performers.words() {
     if not @available.has((day, performer)) { return "{performer} isn't available" }
   }

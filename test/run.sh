@@ -73,6 +73,14 @@ Wed 2025-03-19   1,000  printed  Broadway Nights     0         0
                                    Cabaret           0         0
 END
 
+lounge show "Broadway Nights" --replace -s Memory -s Tomorrow
+head -n 3 out > changed
+diff - changed <<'END'
+Broadway Nights (seas up to 2.5 m)
+  Performers: Ana, Dancers
+  Songs: Memory, Tomorrow
+END
+
 # An entry is kept even if its reply can't be written.
 if [ -w /dev/full ]; then
   code=0

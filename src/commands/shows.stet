@@ -9,8 +9,14 @@ pub data ShowOptions {
   songs: List<NewName>,       // a song in the show
   performers: List<NewName>,  // someone the show can't go on without
   max_sea: Meters?,           // the highest waves that it can play in
-  replace: Bool,              // replace the show that has this name
+  replace: Bool,              // change the given parts of the show that has this name
+  no_songs: Bool,             // with --replace, clear its songs
+  no_performers: Bool,        // with --replace, clear its performers
+  any_sea: Bool,              // with --replace, clear its limit
 }
+  where songs.is_empty() or not no_songs, "--no-songs can't go with --song",
+    performers.is_empty() or not no_performers, "--no-performers can't go with --performer",
+    max_sea is none or not any_sea, "--any-sea can't go with --max-sea"
 
 pub ShowOptions is cli.Cli {
   songs as "-s --song SONG"
@@ -25,7 +31,14 @@ spec fn changes_only(was: Logbook, now: Logbook, name: Name) -> Bool {
   }
 }
 
-spec fn is_list_as_asked(was: [Name], now: [Name], given: [Name], known: Speller) -> Bool {
+spec fn is_as_asked(
+  was: [Name],
+  now: [Name],
+  given: [Name],
+  is_cleared: Bool,
+  known: Speller,
+) -> Bool {
+  if is_cleared { return now.is_empty() }
   if given.is_empty() { now == was } else { now == known.spell_all(given) }
 }
 
@@ -41,18 +54,25 @@ pub fn add(edit book: Logbook, typed: Name, options: ShowOptions) -> Text {
 
   claim every show, was in (old book).shows { options.replace or book.shows.get(show) == was }
 
-  // Each part is as it was given, or else as it was. A new show starts with none of them.
+  // Each part is as it was given or cleared, or else as it was. A new show starts with none.
   spec earlier = (old book).shows.get(named) else Show {}
   claim if succeeds {
     book.shows.get(named) is some(now)
-      and is_list_as_asked(earlier.songs, now.songs, options.songs, (old book).song_names())
-      and is_list_as_asked(
+      and is_as_asked(
+        earlier.songs,
+        now.songs,
+        options.songs,
+        options.no_songs,
+        (old book).song_names(),
+      )
+      and is_as_asked(
         earlier.performers,
         now.performers,
         options.performers,
+        options.no_performers,
         (old book).performer_names(),
       )
-      and now.max_sea == (options.max_sea else earlier.max_sea)
+      and now.max_sea == if options.any_sea { none } else { options.max_sea else earlier.max_sea }
   }
 
   name = book.show_names().spell(typed)
@@ -61,12 +81,17 @@ pub fn add(edit book: Logbook, typed: Name, options: ShowOptions) -> Text {
     fail Refusal { message: "there's already a show called {name}. To change it, add --replace" }
   }
 
-  show = Show {
-    songs: book.song_names().spell_all(options.songs),
-    performers: book.performer_names().spell_all(options.performers),
-    max_sea: options.max_sea,
+  var show = book.shows.get(name) else Show {}
+  if options.no_songs { show.songs = [] }
+  if options.no_performers { show.performers = [] }
+  if options.any_sea { show.max_sea = none }
+
+  if not options.songs.is_empty() { show.songs = book.song_names().spell_all(options.songs) }
+  if not options.performers.is_empty() {
+    show.performers = book.performer_names().spell_all(options.performers)
   }
 
+  if options.max_sea is some(limit) { show.max_sea = limit }
   book.shows[name] = show
   describe(name, show)
 }
