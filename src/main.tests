@@ -538,6 +538,47 @@ test "a fresh show isn't saved for unknown seas when the plan also starts in the
   })
 }
 
+// Returns the "Expected" of each show that a report lists, where none has songs.
+fn expected_counts(arguments: Str) -> List<Text> {
+  rows = lounge(arguments).cut_text("\n\n").0.lines()[1..]
+  rows.map(row => "{row.cut_last(' ').1 else panic("a row has columns")}")
+}
+
+test "a forecast for part of the week causes no repeats" with scenarios {
+  need = each("-p Ana", "--max-sea 2.5")
+  with_lounge(() => {
+    for show in ["A", "B", "C"] { lounge("show {show}") }
+    for show in ["W", "X", "Y", "Z"] { lounge("show {show} {need}") }
+    lounge("board Miami --people 1000 --on 2025-03-01 --until 2025-03-08")
+    if need == "-p Ana" {
+      lounge("available 2025-03-01..2025-03-04 Ana")
+      lounge("unavailable 2025-03-05..2025-03-07 Ana")
+    }
+
+    lounge("sea 2025-03-01..2025-03-04 1")
+    expect expected_counts("print 2025-03-01..2025-03-07") == List.filled(7, "0")
+  })
+}
+
+test "each show goes on the one evening that leaves the others theirs, past the forecast too"
+    with scenarios {
+  with_lounge(() => {
+    lounge("show Quiz")
+    lounge("show Revue -p Ana")
+    lounge("show Dance --max-sea 2.5")
+    lounge("board Miami --people 1000 --on 2025-03-01 --until 2025-03-04")
+    lounge("sea 2025-03-01..2025-03-02 1")
+    lounge("available 2025-03-01 Ana")
+    lounge("unavailable 2025-03-02..2025-03-03 Ana")
+    expect lounge("print 2025-03-01..2025-03-03") == """
+      Evening         Aboard  Status   Program  Seen  Expected
+      Sat 2025-03-01   1,000  printed  Revue       0         0
+      Sun 2025-03-02   1,000  printed  Dance       0         0
+      Mon 2025-03-03   1,000  printed  Quiz        0         0
+      """
+  })
+}
+
 // Miami has seen Broadway. The pianist is entered for the week, and Ana only up to the 2nd.
 fn enter_ana_daily() {
   lounge("show Broadway -p Ana")
