@@ -7,10 +7,12 @@ import ./repertoire { Show }
 
 fn day(number: Int) -> Date { Date.from_day_number(number) }
 
+fn days(first: Int, last: Int) -> Span { Span { first: day(first), last: day(last) } }
+
 fn bill(book: Logbook, show: Name) -> Bill { Bill { show, songs: book.shows[show].songs } }
 
 // Days 0 to 3 are past, and everyone has left after day 9. Shows "2" and "3" need calm seas.
-fn voyage(seed: Int) -> Logbook {
+fn voyage(seed: Int, without_seas: [Int] = []) -> Logbook {
   var rng = random.new(seed), book = Logbook()
   songs: List<Name> = ["v", "w", "x", "y", "z"]
   for at in 0..4 {
@@ -30,10 +32,8 @@ fn voyage(seed: Int) -> Logbook {
 
   for number in 0..10 {
     date = day(number)
-    book.conditions.enter_sea(
-      Span { first: date, last: date },
-      if rng.below(4) == 0 { 5 } else { 1 },
-    )
+    height: Meters = if rng.below(4) == 0 { 5 } else { 1 }
+    if not without_seas.has(number) { book.conditions.enter_sea(days(number, number), height) }
     some_show = bill(book, "{rng.below(4)}")
     match rng.below(8) {
       0 => book.history[date] = :canceled
@@ -67,24 +67,40 @@ fn fewest_repeats(book: Logbook, settled: History, dates: [Date]) -> Int {
     fewest_repeats(book, tried, dates)
   })
 
-  totals.min() else panic("two shows can play in any sea")
+  totals.min() else panic("show 0 can always play")
+}
+
+// The plan for these dates has as few repeats as the best of all plans.
+fn expect_best_plan(book: Logbook, asked: Span) {
+  var settled = copy book.history
+  for date, printed in book.printed {
+    if book.obstacle(printed.show, date) is none {
+      settled[date] = :played(Program.of(printed.first()))
+    }
+  }
+
+  dates = asked.first.through(asked.last)
+  expected = plan(book, asked).expected
+  expect dates.sum(date => repeats(book.groups.values(), expected, date))
+    == fewest_repeats(book, settled, dates)
 }
 
 test "with a past, printed evenings and rejoining groups, it does as well as trying every plan" {
   set_time_limit(120s)
+  for seed in 0..100 { expect_best_plan(voyage(seed), days(4, 9)) }
+}
+
+test "whichever seas are entered, it does as well as trying every plan" {
+  set_time_limit(120s)
   for seed in 0..100 {
-    book = voyage(seed)
-    var settled = copy book.history
-    for date, printed in book.printed {
-      if book.obstacle(printed.show, date) is none {
-        settled[date] = :played(Program.of(printed.first()))
-      }
+    var rng = random.new(-1 - seed)
+    var book = voyage(seed, without_seas: rng.sample([4, 5, 6, 7, 8, 9], 1 + rng.below(5)))
+    book.shows["1"].performers = ["Ana"]
+    for number in 4..10 {
+      book.conditions.enter_performers(days(number, number), ["Ana"], rng.below(4) > 0)
     }
 
-    dates = day(4).through(day(9))
-    expected = plan(book, Span { first: day(4), last: day(9) }).expected
-    expect dates.sum(date => repeats(book.groups.values(), expected, date))
-      == fewest_repeats(book, settled, dates)
+    expect_best_plan(book, days(4, 9))
   }
 }
 
@@ -96,7 +112,7 @@ table Notice | days: Int {
   season     | 60
 }
 
-fn Notice.span(self, today: Int) -> Span { Span { first: day(today), last: day(today + @days) } }
+fn Notice.span(self, today: Int) -> Span { days(today, today + @days) }
 
 // Nobody stays for more evenings than there are shows, and every show can always play.
 test "however far ahead each entry is made, a voyage with enough shows has no repeats" (
