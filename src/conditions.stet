@@ -26,6 +26,8 @@ pub fn Conditions.sea(self, date: Date) -> Meters? {
   @seas.last_where(entry => entry.dates.has(date))?.height
 }
 
+pub fn Conditions.has_sea(self, date: Date) -> Bool { @sea(date) is not none }
+
 pub fn Conditions.is_available(self, performer: Name, date: Date) -> Bool {
   latest =
     @performers.last_where(entry => entry.dates.has(date) and entry.performers.has(performer))

@@ -504,37 +504,60 @@ test "every evening is chosen with the next week in view" with scenarios {
   with_lounge(() => { expect saves_piano(evening, storm: evening + 7) })
 }
 
-test "a fresh show isn't saved for evenings past the forecast" with scenarios {
+// Miami has seen Broadway, which needs seas that are entered only for the 2nd.
+fn forecast_one_evening() {
+  lounge("show Broadway --max-sea 2")
+  lounge("show Piano")
+  lounge("board Miami --people 1200 --on 2025-03-01 --until 2025-03-08")
+  lounge("board Nassau --people 5 --on 2025-03-02 --until 2025-03-08")
+  lounge("played 2025-03-01 Broadway")
+  lounge("sea 2025-03-02 1")
+}
+
+test "a fresh show is saved for an evening past the forecast only if that's asked for too"
+    with scenarios {
+  option = each("", " --assume-sea 3")
   with_lounge(() => {
-    lounge("show Broadway --max-sea 2")
-    lounge("show Piano")
-    lounge("board Miami --people 1200 --on 2025-03-01 --until 2025-03-08")
-    lounge("board Nassau --people 5 --on 2025-03-02 --until 2025-03-08")
-    lounge("played 2025-03-01 Broadway")
-    lounge("sea 2025-03-02 1")
-    expect lounge("plan 2025-03-02..2025-03-03{each("", " --assume-sea 3")}") == """
+    forecast_one_evening()
+    expect lounge("plan 2025-03-02{option}") == """
       Evening         Aboard  Status  Program  Seen  Expected
       Sun 2025-03-02   1,205  draft   Piano       0         0
-      Mon 2025-03-03   1,205  draft   Piano       0     1,205
+      """
+
+    expect lounge("plan 2025-03-02..2025-03-03{option}") == """
+      Evening         Aboard  Status  Program    Seen  Expected
+      Sun 2025-03-02   1,205  draft   Broadway  1,200     1,200
+      Mon 2025-03-03   1,205  draft   Piano         0         0
       """
   })
 }
 
-test "a fresh show isn't saved for unknown seas when the plan also starts in them" with scenarios {
+test "a fresh show isn't saved for later unknown seas when the plan also starts in them"
+    with scenarios {
   with_lounge(() => {
-    lounge("show Broadway --max-sea 2")
-    lounge("show Piano")
+    forecast_one_evening()
     lounge("board Early --people 3 --on 2025-02-28 --until 2025-03-01")
-    lounge("board Miami --people 1200 --on 2025-03-01 --until 2025-03-08")
-    lounge("board Nassau --people 5 --on 2025-03-02 --until 2025-03-08")
-    lounge("played 2025-03-01 Broadway")
-    lounge("sea 2025-03-02 1")
 
     // The 28th is either the plan's first evening, or a gap in the forecast.
     lounge("board Earlier --people 3 --on 2025-02-27 --until 2025-02-28")
     lounge("sea 2025-02-27 1")
-    plan = lounge("plan {each("2025-02-28", "2025-02-27")}..2025-03-03")
+    plan = lounge("plan {each("2025-02-28", "2025-02-27")}..2025-03-02")
     expect plan.contains("2025-03-02   1,205  draft   Piano")
+  })
+}
+
+test "an evening with unknown seas saves a show for a later one, wherever the plan starts"
+    with scenarios {
+  with_lounge(() => {
+    lounge("show Piano")
+    lounge("show Revue -p Ana")
+    lounge("board Early --people 3 --on 2025-03-01 --until 2025-03-02")
+    lounge("board Miami --people 1200 --on 2025-03-02 --until 2025-03-04")
+    lounge("available 2025-03-01..2025-03-02 Ana")
+    lounge("unavailable 2025-03-03 Ana")
+    lounge("sea 2025-03-01 1")
+    plan = lounge("plan {each("2025-03-01", "2025-03-02")}..2025-03-02")
+    expect plan.contains("2025-03-02   1,200  draft   Revue")
   })
 }
 

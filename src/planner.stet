@@ -149,10 +149,10 @@ pub fn plan(book: Logbook, dates: Span, assumed_sea: Meters? = none) -> Plan {
     }
 
     if not picks.has(date) {
-      picks = pick_from(evenings_ahead(date, book, assumed_sea, expected), book, expected)
+      picks = pick_from(evenings_ahead(date, dates, book, assumed_sea, expected), book, expected)
     }
 
-    if held_back(date, picks[date], book, assumed_sea, expected) is some(fresher) {
+    if held_back(date, picks[date], dates, book, assumed_sea, expected) is some(fresher) {
       // The later picks were made to follow the other show.
       picks = Map.of_pairs([(date, fresher)])
     }
@@ -317,16 +317,17 @@ fn can_choose(book: Logbook, assumed_sea: Meters?, name: Name, date: Date) -> Bo
 fn held_back(
   date: Date,
   pick: Int,
+  asked: Span,
   book: Logbook,
   assumed_sea: Meters?,
   expected: History,
 ) -> Int? {
-  ahead = evenings_ahead(date, book, assumed_sea, expected)
+  ahead = evenings_ahead(date, asked, book, assumed_sea, expected)
   dates = ahead.map(evening => evening.date)
   var supposed = copy book
   supposed.conditions.suppose_performers_stay(Span { first: date, last: dates[dates.size - 1] })
-  widened =
-    evenings_ahead(date, supposed, assumed_sea, expected).filter(evening => dates.has(evening.date))
+  widened = evenings_ahead(date, asked, supposed, assumed_sea, expected)
+    .filter(evening => dates.has(evening.date))
 
   options = ahead[0].options
   if widened == ahead or is_freshest(options[pick], options, date, book, expected) { return none }
@@ -364,9 +365,9 @@ fn pick_from(ahead: [search.Evening], book: Logbook, expected: History) -> Map<D
   for at, pick in search.choose(groups, evenings) {
     date = evenings[at].date
 
-    // A search that starts in unknown seas may save a show for them, so an evening whose seas are
-    // known gets a search of its own.
-    if book.conditions.sea(first) is none and book.conditions.sea(date) is not none { continue }
+    // Only a search that starts in unknown seas saves shows for those that weren't asked for, so an
+    // evening of the other kind gets a search of its own.
+    if book.conditions.has_sea(date) != book.conditions.has_sea(first) { continue }
     if 0 <= time.days_between(first, date) < days_kept { picks[date] = pick }
   }
 
@@ -375,6 +376,7 @@ fn pick_from(ahead: [search.Evening], book: Logbook, expected: History) -> Map<D
 
 fn evenings_ahead(
   first: Date,
+  asked: Span,
   book: Logbook,
   assumed_sea: Meters?,
   expected: History,
@@ -388,8 +390,12 @@ fn evenings_ahead(
     }
 
     // Unknown seas rule out as much as a storm would. Saving shows for them would put those shows
-    // off forever, since the forecast moves on each day.
-    if book.conditions.sea(date) is none and book.conditions.sea(first) is not none { continue }
+    // off forever, since the forecast moves on each day, unless they're being filled now as well.
+    if book.conditions.has_sea(first)
+        and not book.conditions.has_sea(date)
+        and not asked.has(date) {
+      continue
+    }
 
     options = candidates(book, assumed_sea, date).map(bill => Program.of(bill))
     if not options.is_empty() { evenings.push(search.Evening { date, options }) }
