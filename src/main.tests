@@ -561,7 +561,7 @@ test "an evening with unknown seas saves a show for a later one, wherever the pl
   })
 }
 
-// Returns the "Expected" of each show that a report lists, where none has songs.
+// Returns a report's "Expected" column.
 fn expected_counts(arguments: Str) -> List<Text> {
   rows = lounge(arguments).cut_text("\n\n").0.lines()[1..]
   rows.map(row => "{row.cut_last(' ').1 else panic("a row has columns")}")
@@ -895,6 +895,36 @@ test "standbys that tie take turns, but one with a lower Expected goes first" wi
     lounge("played 2025-02-28 Quiz Piano --add Encore")
     expect lineups("plan 2025-03-02..2025-03-04 --assume-sea 2")
       == "draft Revue, standby Comedy, draft Aerial, standby Comedy, draft Magic, standby Comedy"
+  })
+}
+
+test "a storm brings no repeats while there were fresh standbys to spare" with scenarios {
+  with_lounge(() => {
+    for show in ["L1", "L2", "L3"] { lounge("show {show} --max-sea 2") }
+    for show in "ABCDEFGH".chars { lounge("show {show}") }
+    lounge("board Miami --people 1000 --on 2025-03-01 --until 2025-03-08")
+    lounge("print 2025-03-01..2025-03-07 --assume-sea 1")
+    lounge("sea 2025-03-01..2025-03-02 4")
+    expect expected_counts("plan 2025-03-01..2025-03-07").all(count => count == "0")
+  })
+}
+
+test "a standby is the one that the fewest of its own audience are due to see later"
+    with scenarios {
+  with_lounge(() => {
+    lounge("show Aerial --max-sea 2")
+    lounge("show Quiz")
+    lounge("show Jazz")
+    lounge("board Miami --people 1000 --on 2025-03-01 --until 2025-03-03")
+    lounge("board Nassau --people 200 --on 2025-03-01 --until 2025-03-05")
+    lounge("board Tampa --people 3000 --on 2025-03-03 --until 2025-03-05")
+    lounge("print 2025-03-02 --show Quiz")
+    lounge("print 2025-03-04 --show Jazz")
+    expect lounge("print 2025-03-01 --show Aerial --assume-sea 1") == """
+      Evening         Aboard  Status   Program  Seen  Expected
+      Sat 2025-03-01   1,200  printed  Aerial      0         0
+                              standby  Jazz        0         0
+      """
   })
 }
 
