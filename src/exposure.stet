@@ -11,6 +11,12 @@ pub spec fn was_aboard_for(group: Group, history: History, item: Item, before: D
   }
 }
 
+pub spec fn will_be_aboard_for(group: Group, history: History, item: Item, after: Date) -> Bool {
+  any date, outcome in history {
+    outcome is :played(program) and program.has(item) and group.is_aboard(date) and after < date
+  }
+}
+
 pub fn recognizes(group: Group, history: History, item: Item, evening: Date) -> Bool {
   claim result == was_aboard_for(group, history, item, evening)
 

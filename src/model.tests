@@ -455,16 +455,20 @@ fn Model.check_report(self, days: [Int], assumed_sea: Few?, report: Str) -> Map<
       expect row.expected == "{as_planned.repeats(row.item, day)}"
     }
 
-    billing = @check_choice(day, assumed_sea, evening.rows.map(row => row.item)) else {
-      expect evening.standby_rows.is_empty()
-      continue
+    billing = @check_choice(day, assumed_sea, evening.rows.map(row => row.item)) else continue
+    as_planned.performed[day] = billing.items
+    chosen[day] = Choice { billing, standby: none }
+  }
+
+  // A standby depends on the later evenings too.
+  for at, day in days {
+    previous = chosen.get(day - 1)?.standby?.act else @playable_standby(day - 1)?.act
+    if edit chosen.get(day) is some(choice) {
+      choice.standby = @standby(day, choice.billing.act, previous, as_planned)
     }
 
-    previous = chosen.get(day - 1)?.standby?.act else @playable_standby(day - 1)?.act
-    standby = @standby(day, billing.act, previous, as_planned)
-    expect evening.standby_rows.map(row => row.item) == (standby?.items else [])
-    as_planned.performed[day] = billing.items
-    chosen[day] = Choice { billing, standby }
+    expect evenings[at].standby_rows.map(row => row.item)
+      == (chosen.get(day)?.standby?.items else [])
   }
 
   chosen
@@ -481,7 +485,9 @@ fn Model.standby(self, day: Int, first: Act, previous: Act?, as_planned: Model) 
 
   acts = @any_sea_acts(day).filter(act => act != first)
   lowest = try acts.map(act => as_planned.repeats(act.name, day)).min()
-  tied = acts.filter(act => as_planned.repeats(act.name, day) == lowest)
+  freshest = acts.filter(act => as_planned.repeats(act.name, day) == lowest)
+  fewest = try freshest.map(act => as_planned.due(act.name, day)).min()
+  tied = freshest.filter(act => as_planned.due(act.name, day) == fewest)
   act = if tied.size > 1 and previous == tied[0] { tied[1] } else { tied[0] }
   Billing { act, items: @items(act) }
 }
@@ -559,6 +565,15 @@ fn Model.knowing(self, item: Str, day: Int) -> List<Passenger> {
         earlier => earlier < day
           and @performed.get(earlier) is some(performed)
           and performed.has(item)
+      )
+  )
+}
+
+fn Model.due(self, item: Str, day: Int) -> Int {
+  @passengers.count(
+    passenger => passenger.evenings.has(day)
+      and passenger.evenings.any(
+        later => later > day and @performed.get(later) is some(performed) and performed.has(item)
       )
   )
 }

@@ -29,7 +29,29 @@ spec fn expected_count(book: Logbook, expected: History, name: Name, date: Date)
   exposure.count(book.groups.values(), expected, :show(name), date)
 }
 
-// No show that qualifies has a lower Expected, and there's no standby only if none qualifies.
+// How many of this evening's passengers will be aboard when the show plays on a later one.
+spec fn due_count(book: Logbook, expected: History, name: Name, date: Date) -> Int {
+  book.groups.values()
+    .sum(
+      group => if group.is_aboard(date)
+          and exposure.will_be_aboard_for(group, expected, :show(name), date) {
+        group.people
+      } else {
+        0
+      }
+    )
+}
+
+// It has a lower Expected than its rival, or the same with no more people due to see it.
+spec fn is_as_fresh(book: Logbook, expected: History, name: Name, rival: Name, date: Date) -> Bool {
+  ours = expected_count(book, expected, name, date)
+  theirs = expected_count(book, expected, rival, date)
+  ours < theirs
+    or (ours == theirs
+      and due_count(book, expected, name, date) <= due_count(book, expected, rival, date))
+}
+
+// No show that qualifies is fresher, and there's no standby only if none qualifies.
 pub spec fn is_freshest(
   book: Logbook,
   expected: History,
@@ -41,10 +63,7 @@ pub spec fn is_freshest(
   qualifies(book, bill.show, first, date)
     and book.shows.get(bill.show)?.songs == bill.songs
     and every name, _ in book.shows {
-      if qualifies(book, name, first, date) {
-        expected_count(book, expected, bill.show, date)
-          <= expected_count(book, expected, name, date)
-      }
+      if qualifies(book, name, first, date) { is_as_fresh(book, expected, bill.show, name, date) }
     }
 }
 
