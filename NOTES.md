@@ -19,6 +19,7 @@
 13. Nobody has seen a standby until I record it as played.
 14. With `--show`, I get the show that I named or a refusal, never another show in its place.
 15. Naming a show changes no other evening, and nothing else that I entered.
+16. Of equally fresh standbys, I get one that the fewest of that evening's passengers are due to see later.
 
 ## Other rules
 - A group is aboard for the evening of the day that it boards, and not for that of the day that it leaves.
@@ -41,6 +42,7 @@
 - After `show --replace`, a printed evening keeps its songs, and is judged by the show's present performers and limit.
 - A standby is judged as any printed show is. So one that has been given a limit can't play until seas within it are entered.
 - When no standby is listed for the previous evening, the one that's printed for it counts as "the previous evening's standby" if it can play then, even if it has taken over or that evening is recorded.
+- Who's due to see a standby later is counted when it's chosen. A printed one stays, under rule 5, even if its show is then printed for a later evening.
 - A lost standby is replaced even if the seas have been entered since, or its first choice no longer has a limit.
 - Each show that's printed for an unrecorded evening has at most one warning: that it can't play, or else which of its printed songs it has lost, in their printed order. Warnings come in date order, a first choice's before its standby's, after an entry that makes their line new and under every `plan` and `print`.
 - `print` gives the warnings that `plan` would. So when it makes a standby the only printed show, it still calls it the standby that once.

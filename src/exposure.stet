@@ -47,6 +47,33 @@ pub fn count(groups: [Group], history: History, item: Item, evening: Date) -> In
   })
 }
 
+fn is_due(group: Group, history: History, item: Item, evening: Date) -> Bool {
+  claim result == will_be_aboard_for(group, history, item, evening)
+
+  history.any((date, outcome) => match outcome {
+    :played(program) => date > evening and group.is_aboard(date) and program.has(item)
+    :canceled => false
+  })
+}
+
+// Counts the people aboard on this evening who are due to see the item on a later one.
+pub fn count_due(groups: [Group], history: History, item: Item, evening: Date) -> Int {
+  claim result
+    == groups.sum(
+      group => if group.is_aboard(evening) and will_be_aboard_for(group, history, item, evening) {
+        group.people
+      } else {
+        0
+      }
+    )
+
+  groups.sum(group => if group.is_aboard(evening) and is_due(group, history, item, evening) {
+    group.people
+  } else {
+    0
+  })
+}
+
 // Names the groups that `count` counts.
 pub fn counted_groups(
   groups: Map<Name, Group>,

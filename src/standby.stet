@@ -29,17 +29,8 @@ spec fn expected_count(book: Logbook, expected: History, name: Name, date: Date)
   exposure.count(book.groups.values(), expected, :show(name), date)
 }
 
-// How many of this evening's passengers will be aboard when the show plays on a later one.
 spec fn due_count(book: Logbook, expected: History, name: Name, date: Date) -> Int {
-  book.groups.values()
-    .sum(
-      group => if group.is_aboard(date)
-          and exposure.will_be_aboard_for(group, expected, :show(name), date) {
-        group.people
-      } else {
-        0
-      }
-    )
+  exposure.count_due(book.groups.values(), expected, :show(name), date)
 }
 
 // It has a lower Expected than its rival, or the same with no more people due to see it.
@@ -74,7 +65,11 @@ pub fn choose(book: Logbook, expected: History, first: Name, date: Date, previou
   groups = book.groups.values()
   shows = candidates(book, first, date)
   show = try shows.min_by(
-    name => (exposure.count(groups, expected, :show(name), date), previous == name)
+    name => (
+      exposure.count(groups, expected, :show(name), date),
+      exposure.count_due(groups, expected, :show(name), date),
+      previous == name,
+    )
   )
 
   Bill { show, songs: book.shows[show].songs }
