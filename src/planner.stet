@@ -5,6 +5,7 @@ import ./history { History, Program }
 import ./logbook { Logbook }
 import ./names { Name }
 import ./repertoire { Bill, Lineup, Meters }
+import ./schedule { Evening }
 import ./search
 import ./standby
 
@@ -344,11 +345,11 @@ fn is_freshest(
   book: Logbook,
   expected: History,
 ) -> Bool {
-  pick_from([search.Evening { date, options: [program] + rivals }], book, expected)[date] == 0
+  pick_from([Evening { date, options: [program] + rivals }], book, expected)[date] == 0
 }
 
 // Picks among the options of the first of these evenings, and of a few after it.
-fn pick_from(ahead: [search.Evening], book: Logbook, expected: History) -> Map<Date, Int> {
+fn pick_from(ahead: [Evening], book: Logbook, expected: History) -> Map<Date, Int> {
   first = ahead[0].date
   groups = book.groups.values().filter(group => ahead.any(evening => group.is_aboard(evening.date)))
 
@@ -356,7 +357,7 @@ fn pick_from(ahead: [search.Evening], book: Logbook, expected: History) -> Map<D
   for date, outcome in expected {
     :played(program) = outcome else continue
     if date < first and groups.any(group => group.is_aboard(date)) {
-      evenings.push(search.Evening { date, options: [program] })
+      evenings.push(Evening { date, options: [program] })
     }
   }
 
@@ -380,12 +381,12 @@ fn evenings_ahead(
   book: Logbook,
   assumed_sea: Meters?,
   expected: History,
-) -> List<search.Evening> {
-  var evenings = List<search.Evening>()
+) -> List<Evening> {
+  var evenings = List<Evening>()
   for days in 0..days_searched {
     date = first.plus_days(days) else break
     if expected.get(date) is some(:played(program)) {
-      evenings.push(search.Evening { date, options: [program] })
+      evenings.push(Evening { date, options: [program] })
       continue
     }
 
@@ -398,7 +399,7 @@ fn evenings_ahead(
     }
 
     options = candidates(book, assumed_sea, date).map(bill => Program.of(bill))
-    if not options.is_empty() { evenings.push(search.Evening { date, options }) }
+    if not options.is_empty() { evenings.push(Evening { date, options }) }
   }
 
   evenings

@@ -1,3 +1,5 @@
+import time { Date }
+import ./history { Program }
 import ./names { Name }
 import ./passengers { People, Stay }
 

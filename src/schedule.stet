@@ -1,0 +1,179 @@
+// One pick for each evening, and what those picks cost. The search tries very many small changes,
+// so a change scores again only the items that it touches.
+import time { Date }
+import ./history { Item, Program }
+import ./passengers { Group }
+
+// The cost of one passenger's knowing a show. It's large so that songs can have shares of it.
+const point = 1000
+
+// An evening that's already settled has just one option.
+pub data Evening { date: Date, options: List<Program> } where options.size > 0
+
+// Lower is better, and each field only breaks a tie in those above it.
+pub data Cost {
+  repeats: Int = 0,
+
+  // Favors putting repeats off, since a later evening may get more options before it comes.
+  earliness: Int = 0,
+
+  // Favors long gaps, or else one show could run every night once all have been seen.
+  closeness: Int = 0,
+}
+
+pub Cost is Ordered
+
+// A part of the cost, before it's weighed by its evening's place.
+data Tally { repeats: Int = 0, closeness: Int = 0 }
+
+fn Tally.exchange(edit self, was: Tally, now: Tally) {
+  @repeats += now.repeats - was.repeats
+  @closeness += now.closeness - was.closeness
+}
+
+// Items, programs and evenings are numbered, so that they're quick to score.
+data Party { people: Int, is_aboard: List<Bool> }
+data Option { shows: List<Int>, songs: List<Int> }
+data Slot { day: Int, audience: List<Party>, options: List<Int> }
+
+// One item's playing in one slot, and what it costs that the audience knows it by then.
+data Showing { slot: Int, tally: Tally }
+
+// What a slot's shows and songs add up to, and what that has added to the schedule's cost.
+data Score { shows: Tally = Tally {}, songs: Tally = Tally {}, charged: Tally = Tally {} }
+
+pub type Schedule {
+  pub readonly picks: List<Int>,
+  pub readonly cost: Cost,
+  options: List<Option>,
+  slots: List<Slot>,
+  scores: List<Score>,
+  showings: List<List<Showing>>,  // For each item, in order of slot.
+}
+
+// Starts with each evening's first option. The evenings have to be in order of date. Those before
+// `start` cost nothing, and only count as seen.
+pub fn Schedule.new(groups: [Group], evenings: [Evening], start: Int) -> Schedule {
+  parties = groups.map(group => Party {
+    people: group.people,
+    is_aboard: evenings.map(evening => group.is_aboard(evening.date)),
+  })
+
+  var items = Map<Item, Int>(), options = Map<Option, Int>(), slots = List<Slot>()
+  for at, evening in evenings {
+    offered = evening.options.map(program => Option {
+      shows: Set.of(program.shows).map(name => number(edit items, :show(name))),
+      songs: Set.of(program.songs).map(name => number(edit items, :song(name))),
+    })
+
+    slots.push(Slot {
+      day: evening.date.day_number(),
+      audience: parties.filter(party => at >= start and party.is_aboard[at]),
+      options: offered.map(option => number(edit options, option)),
+    })
+  }
+
+  var schedule = Schedule {
+    picks: List.filled(evenings.size, 0),
+    cost: Cost {},
+    options: options.keys(),
+    slots,
+    scores: List.filled(evenings.size, Score {}),
+    showings: List.filled(items.size, List<Showing>()),
+  }
+
+  for at in 0..evenings.size { schedule.mark(at, is_playing: true) }
+  schedule
+}
+
+fn number<K: Key + Copy>(edit numbers: Map<K, Int>, key: K) -> Int {
+  from key
+
+  numbers.get_or_insert(key, numbers.size)
+}
+
+// An evening's options, as numbers that are equal wherever their programs are.
+pub fn Schedule.offered(self, at: Int) -> [Int] { @slots[at].options }
+
+pub fn Schedule.picked(self, at: Int) -> Int { @slots[at].options[@picks[at]] }
+
+pub fn Schedule.set(edit self, at: Int, pick: Int) {
+  if pick == @picks[at] { return }
+  @mark(at, is_playing: false)
+  @picks[at] = pick
+  @mark(at, is_playing: true)
+}
+
+// Adds or removes the showings of this slot's pick.
+fn Schedule.mark(edit self, at: Int, is_playing: Bool) {
+  option = @picked(at)
+  for index in 0..@options[option].shows.size {
+    @mark_item(@options[option].shows[index], false, at, is_playing)
+  }
+
+  for index in 0..@options[option].songs.size {
+    @mark_item(@options[option].songs[index], true, at, is_playing)
+  }
+
+  @charge(at)
+}
+
+fn Schedule.mark_item(edit self, item: Int, is_song: Bool, at: Int, is_playing: Bool) {
+  position = @showings[item].partition_point(showing => showing.slot < at)
+  if is_playing {
+    @showings[item].insert(position, Showing { slot: at, tally: Tally {} })
+  } else {
+    removed = @showings[item].remove(position)
+    @scores[at].part(is_song).exchange(removed.tally, Tally {})
+  }
+
+  for index in position..@showings[item].size {
+    was = @showings[item][index]
+    now = @recall(was.slot, @showings[item][..index])
+    if now == was.tally { continue }
+    @showings[item][index].tally = now
+    @scores[was.slot].part(is_song).exchange(was.tally, now)
+    if was.slot != at { @charge(was.slot) }
+  }
+}
+
+fn Score.part(self, is_song: Bool) -> edit Tally {
+  if is_song { @songs } else { @shows }
+}
+
+// A point for each passenger in this slot who was aboard for one of these earlier showings.
+fn Schedule.recall(self, at: Int, earlier: [Showing]) -> Tally {
+  var tally = Tally {}
+  for party in @slots[at].audience {
+    last_seen = earlier.last_where(showing => party.is_aboard[showing.slot]) else continue
+    tally.repeats += party.people * point
+    tally.closeness += party.people * point / (@slots[at].day - @slots[last_seen.slot].day)
+  }
+
+  tally
+}
+
+// Brings the cost up to date with this slot's score.
+fn Schedule.charge(edit self, at: Int) {
+  option = @options[@picked(at)]
+  edit score = @scores[at]
+  shows = share(score.shows, option.shows.size)
+
+  // A show without songs stands in for them, or it would be the cheapest one to repeat.
+  songs = if option.songs.is_empty() { shows } else { share(score.songs, option.songs.size) }
+  due = Tally {
+    repeats: shows.repeats + songs.repeats,
+    closeness: shows.closeness + songs.closeness,
+  }
+
+  was = replace(edit score.charged, due)
+  @cost.repeats += due.repeats - was.repeats
+  @cost.earliness += (due.repeats - was.repeats) * (@slots.size - at)
+  @cost.closeness += due.closeness - was.closeness
+}
+
+// Up to a point for each passenger, by the share of these items that they know.
+fn share(total: Tally, item_count: Size) -> Tally {
+  if item_count == 0 { return Tally {} }
+  Tally { repeats: total.repeats / item_count, closeness: total.closeness / item_count }
+}
