@@ -26,6 +26,11 @@ pub Cost is Ordered
 // A part of the cost, before it's weighed by its evening's place.
 data Tally { repeats: Int = 0, closeness: Int = 0 }
 
+fn Tally.add(edit self, people: Int, days_since: Int) {
+  @repeats += people * point
+  @closeness += people * point / days_since
+}
+
 fn Tally.exchange(edit self, was: Tally, now: Tally) {
   @repeats += now.repeats - was.repeats
   @closeness += now.closeness - was.closeness
@@ -34,7 +39,17 @@ fn Tally.exchange(edit self, was: Tally, now: Tally) {
 // Items, programs and evenings are numbered, so that they're quick to score.
 data Party { people: Int, is_aboard: List<Bool> }
 data Option { shows: List<Int>, songs: List<Int> }
-data Slot { day: Int, audience: List<Party>, options: List<Int> }
+
+data Slot {
+  day: Int,
+  options: List<Int>,
+
+  // For each earlier slot, the cost of an item that played then, to those who are aboard for both.
+  overlaps: List<Tally>,
+
+  // Those who miss this slot between two that they're aboard for.
+  ashore: List<Party>,
+}
 
 // One item's playing in one slot, and what it costs that the audience knows it by then.
 data Showing { slot: Int, tally: Tally }
@@ -45,6 +60,7 @@ data Score { shows: Tally = Tally {}, songs: Tally = Tally {}, charged: Tally = 
 pub type Schedule {
   pub readonly picks: List<Int>,
   pub readonly cost: Cost,
+  start: Int,
   options: List<Option>,
   slots: List<Slot>,
   scores: List<Score>,
@@ -66,16 +82,23 @@ pub fn Schedule.new(groups: [Group], evenings: [Evening], start: Int) -> Schedul
       songs: Set.of(program.songs).map(name => number(edit items, :song(name))),
     })
 
+    day = evening.date.day_number()
+    audience = parties.filter(party => party.is_aboard[at])
     slots.push(Slot {
-      day: evening.date.day_number(),
-      audience: parties.filter(party => at >= start and party.is_aboard[at]),
+      day,
       options: offered.map(option => number(edit options, option)),
+      overlaps: List.filled_by(
+        if at < start { 0 } else { at },
+        earlier => overlap(audience, earlier, day - slots[earlier].day),
+      ),
+      ashore: parties.filter(party => party.is_ashore(at)),
     })
   }
 
   var schedule = Schedule {
     picks: List.filled(evenings.size, 0),
     cost: Cost {},
+    start,
     options: options.keys(),
     slots,
     scores: List.filled(evenings.size, Score {}),
@@ -84,6 +107,19 @@ pub fn Schedule.new(groups: [Group], evenings: [Evening], start: Int) -> Schedul
 
   for at in 0..evenings.size { schedule.mark(at, is_playing: true) }
   schedule
+}
+
+fn overlap(audience: [Party], earlier: Int, days_since: Int) -> Tally {
+  var tally = Tally {}
+  for party in audience {
+    if party.is_aboard[earlier] { tally.add(party.people, days_since) }
+  }
+
+  tally
+}
+
+fn Party.is_ashore(self, at: Int) -> Bool {
+  not @is_aboard[at] and @is_aboard[..at].has(true) and @is_aboard[at..].has(true)
 }
 
 fn number<K: Key + Copy>(edit numbers: Map<K, Int>, key: K) -> Int {
@@ -130,10 +166,13 @@ fn Schedule.mark_item(edit self, item: Int, is_song: Bool, at: Int, is_playing: 
   for index in position..@showings[item].size {
     was = @showings[item][index]
     now = @recall(was.slot, @showings[item][..index])
-    if now == was.tally { continue }
     @showings[item][index].tally = now
     @scores[was.slot].part(is_song).exchange(was.tally, now)
-    if was.slot != at { @charge(was.slot) }
+    if was.slot == at { continue }
+    @charge(was.slot)
+
+    // The change can only matter further on to those who miss this showing.
+    if @slots[was.slot].ashore.is_empty() { break }
   }
 }
 
@@ -143,11 +182,16 @@ fn Score.part(self, is_song: Bool) -> edit Tally {
 
 // A point for each passenger in this slot who was aboard for one of these earlier showings.
 fn Schedule.recall(self, at: Int, earlier: [Showing]) -> Tally {
-  var tally = Tally {}
-  for party in @slots[at].audience {
-    last_seen = earlier.last_where(showing => party.is_aboard[showing.slot]) else continue
-    tally.repeats += party.people * point
-    tally.closeness += party.people * point / (@slots[at].day - @slots[last_seen.slot].day)
+  latest = earlier.last() else return Tally {}
+  if at < @start { return Tally {} }
+
+  // Anyone else who missed the latest one hadn't boarded yet.
+  var tally = @slots[at].overlaps[latest.slot]
+  for party in @slots[latest.slot].ashore {
+    if party.is_aboard[at]
+        and earlier.last_where(showing => party.is_aboard[showing.slot]) is some(seen) {
+      tally.add(party.people, @slots[at].day - @slots[seen.slot].day)
+    }
   }
 
   tally
