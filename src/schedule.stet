@@ -155,7 +155,8 @@ fn Schedule.mark(edit self, at: Int, is_playing: Bool) {
 }
 
 fn Schedule.mark_item(edit self, item: Int, is_song: Bool, at: Int, is_playing: Bool) {
-  position = @showings[item].partition_point(showing => showing.slot < at)
+  position =
+    @showings[item].find_last_where(showing => showing.slot < at).map(last => last + 1) else 0
   if is_playing {
     @showings[item].insert(position, Showing { slot: at, tally: Tally {} })
   } else {

@@ -39,10 +39,14 @@ pub fn choose(groups: [Group], evenings: [Evening]) -> List<Int> {
 
 // Changes one evening or trades two, for as long as that helps.
 fn descend(edit trial: Schedule, open: [Int]) {
+  var unimproved = 0
   loop {
-    before = trial.cost
-    for at in open { improve(edit trial, open, at) }
-    if trial.cost == before { return }
+    for at in open {
+      before = trial.cost
+      improve(edit trial, open, at)
+      unimproved = if trial.cost < before { 0 } else { unimproved + 1 }
+      if unimproved == open.size { return }
+    }
   }
 }
 
