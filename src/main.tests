@@ -1183,6 +1183,30 @@ test "a named show is printed like any other, and other evenings are planned aro
   })
 }
 
+test "a farewell show that's printed a fortnight ahead isn't used up early" with scenarios {
+  farewell = each("B", "H")
+  with_lounge(() => {
+    for show in "ABCDEFGHIJKLMNOPQRST".chars { lounge("show {show}") }
+    lounge("board Miami --people 1000 --on 2025-03-01 --until 2025-03-16")
+    lounge("print 2025-03-15 --show {farewell}")
+    expect expected_counts("print 2025-03-01..2025-03-15") == List.filled(15, "0")
+  })
+}
+
+test "a show that's printed for a group's return isn't used before it leaves" with scenarios {
+  with_lounge(() => {
+    lounge("show Farewell")
+    lounge("show Jazz")
+    lounge("board Miami --people 1000 --on 2025-03-01 --until 2025-03-02")
+    lounge("rejoin Miami --on 2025-03-30 --until 2025-03-31")
+    lounge("print 2025-03-30 --show Farewell")
+    expect lounge("plan 2025-03-01") == """
+      Evening         Aboard  Status  Program  Seen  Expected
+      Sat 2025-03-01   1,000  draft   Jazz        0         0
+      """
+  })
+}
+
 fn expect_both_refuse(arguments: Str, message: Str) {
   for command in ["plan", "print"] { expect_refusal("{command} {arguments}", message) }
 }
