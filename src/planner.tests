@@ -70,7 +70,7 @@ fn fewest_repeats(book: Logbook, settled: History, dates: [Date]) -> Int {
   totals.min() else panic("show 0 can always play")
 }
 
-// The plan for these dates has as few repeats as the best of all plans.
+// These dates and the printed evenings after them have as few repeats as in the best of all plans.
 fn expect_best_plan(book: Logbook, asked: Span) {
   var settled = copy book.history
   for date, printed in book.printed {
@@ -79,7 +79,8 @@ fn expect_best_plan(book: Logbook, asked: Span) {
     }
   }
 
-  dates = asked.first.through(asked.last)
+  later = book.pending_dates().filter(date => date > asked.last)
+  dates = asked.first.through(asked.last) + later
   expected = plan(book, asked).expected
   expect dates.sum(date => repeats(book.groups.values(), expected, date))
     == fewest_repeats(book, settled, dates)
@@ -98,6 +99,23 @@ test "whichever seas are entered, it does as well as trying every plan" {
     book.shows["1"].performers = ["Ana"]
     for number in 4..10 {
       book.conditions.enter_performers(days(number, number), ["Ana"], rng.below(4) > 0)
+    }
+
+    expect_best_plan(book, days(4, 9))
+  }
+}
+
+test "however far ahead evenings are printed, it does as well as trying every plan" {
+  set_time_limit(120s)
+  for seed in 0..100 {
+    var rng = random.new(-1 - seed), book = voyage(seed), number = 10
+    for _ in 0..3 {
+      number += 1 + rng.below(if rng.below(4) == 0 { 1000 } else { 14 })
+      book.conditions.enter_sea(days(number, number), 1)
+      book.print(day(number), Lineup.of(bill(book, "{rng.below(4)}")))
+      for name in rng.sample(book.groups.keys(), 2) {
+        book.groups[name].stays.push(Stay { boards: day(number), leaves: day(number + 1) })
+      }
     }
 
     expect_best_plan(book, days(4, 9))
