@@ -1207,6 +1207,20 @@ test "a show that's printed for a group's return isn't used before it leaves" wi
   })
 }
 
+test "a printed show isn't used early to cover for a performer who isn't entered yet"
+    with scenarios {
+  with_lounge(() => {
+    for show in ["Farewell -p Ana", "Revue -p Ana", "Piano"] { lounge("show {show}") }
+    lounge("board Early --people 1000 --on 2025-02-28 --until 2025-03-02")
+    lounge("board Miami --people 900 --on 2025-03-01 --until 2025-03-04")
+    lounge("played 2025-02-28 Revue")
+    lounge("available 2025-03-01 Ana")
+    lounge("available 2025-03-03 Ana")
+    lounge("print 2025-03-03 --show Farewell")
+    expect lineups("plan 2025-03-01") == "draft Piano"
+  })
+}
+
 fn expect_both_refuse(arguments: Str, message: Str) {
   for command in ["plan", "print"] { expect_refusal("{command} {arguments}", message) }
 }

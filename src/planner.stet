@@ -337,7 +337,7 @@ fn held_back(
   if is_freshest(options[pick], [options[other]], date, book, expected) { none } else { other }
 }
 
-// Whether no rival would be better for this evening, taken by itself.
+// Whether no rival would be better for this evening, if no other were left to fill.
 fn is_freshest(
   program: Program,
   rivals: [Program],
@@ -353,10 +353,12 @@ fn pick_from(ahead: [Evening], book: Logbook, expected: History) -> Map<Date, In
   first = ahead[0].date
   groups = book.groups.values().filter(group => ahead.any(evening => group.is_aboard(evening.date)))
 
+  // Whatever else these passengers have seen or are due to see counts too, however far off it is.
   var evenings = copy ahead
+  listed = Set.of(ahead.map(evening => evening.date))
   for date, outcome in expected {
     :played(program) = outcome else continue
-    if date < first and groups.any(group => group.is_aboard(date)) {
+    if not listed.has(date) and groups.any(group => group.is_aboard(date)) {
       evenings.push(Evening { date, options: [program] })
     }
   }
