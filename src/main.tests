@@ -583,6 +583,19 @@ test "a forecast for part of the week causes no repeats" with scenarios {
   })
 }
 
+test "three weeks that are asked for together are planned together" with scenarios {
+  forecast = each(4, 21)
+  with_lounge(() => {
+    for show in "ABCDEFG".chars { lounge("show {show}") }
+    for show in "HIJKLMNOPQRSTU".chars { lounge("show {show} -p Ana") }
+    lounge("board Miami --people 1000 --on 2025-03-01 --until 2025-03-22")
+    lounge("available 2025-03-01..2025-03-14 Ana")
+    lounge("unavailable 2025-03-15..2025-03-21 Ana")
+    lounge("sea 2025-03-01..{march(forecast)} 1")
+    expect expected_counts("print 2025-03-01..2025-03-21") == List.filled(21, "0")
+  })
+}
+
 test "each show goes on the one evening that leaves the others theirs, past the forecast too"
     with scenarios {
   with_lounge(() => {
