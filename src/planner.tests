@@ -122,6 +122,33 @@ test "however far ahead evenings are printed, it does as well as trying every pl
   }
 }
 
+// Each show's performer leaves for good, and one show has its last chance on each evening.
+test "however many evenings are asked for, a voyage that needs no repeats has none" {
+  set_time_limit(120s)
+  for seed in 0..20 {
+    var rng = random.new(seed), book = Logbook()
+    nights = 10 + rng.below(25)
+    book.groups["All"] = Group {
+      people: 1000,
+      stays: [Stay { boards: day(0), leaves: day(nights) }],
+    }
+
+    var last_nights = List.filled_by(nights, number => number)
+    rng.shuffle(edit last_nights)
+    for last in last_nights {
+      book.shows["{last}"] = Show { performers: ["{last}"] }
+      book.conditions.enter_performers(days(0, nights), ["{last}"], false)
+      book.conditions.enter_performers(days(0, last + rng.below(5)), ["{last}"], true)
+    }
+
+    book.conditions.enter_sea(days(0, rng.below(nights)), 1)
+    expected = plan(book, days(0, nights - 1)).expected
+    for number in 0..nights {
+      expect repeats(book.groups.values(), expected, day(number)) == 0
+    }
+  }
+}
+
 // How far ahead the director enters something.
 table Notice | days: Int {
   same_day   | 0
