@@ -53,4 +53,5 @@
 - A show that's only planned makes no later one a repeat in "Seen", which rests on what really played. "Expected" supposes that the earlier evenings go ahead.
 - For each passenger, a known show costs a plan one point, and its songs share another. A show without songs takes both points, so that a short show isn't cheaper to repeat.
 - Of plans with equal repeats, the search prefers the one whose repeats come later, and then the one with longer gaps between them.
+- Over a long range of dates, each week is chosen with a view of the later evenings that were asked for, until everyone who boards within a fortnight of its start has left.
 - An evening with entered seas saves no show for one that has no sea entry, isn't printed and is outside the dates asked for, even with `--assume-sea`. An evening with no sea entry may save one for any other.

@@ -9,8 +9,8 @@ import ./schedule { Evening }
 import ./search
 import ./standby
 
-// The search looks this many days ahead, however few were asked for, so that it can save a show for
-// a storm. Only the first days of its answer are kept, since the last ones had no such view.
+// The search looks at least this many days ahead, however few were asked for, so that it can save a
+// show for a storm. Only the first days of its answer are kept, since the last had no such view.
 const days_searched = 14
 const days_kept = 7
 
@@ -377,6 +377,19 @@ fn pick_from(ahead: [Evening], book: Logbook, expected: History) -> Map<Date, In
   picks
 }
 
+// Past `days_searched`, a search goes on through the dates asked for, until everyone who has
+// boarded by then has left. That bound keeps a season of short stays quick to plan.
+fn days_in_view(first: Date, asked: Span, book: Logbook) -> Int {
+  var days = days_searched
+  for _, group in book.groups {
+    if time.days_between(first, group.stays[0].boards) >= days_searched { continue }
+    aboard = time.days_between(first, group.last_stay().leaves)
+    days = max(days, min(aboard, time.days_between(first, asked.last) + 1))
+  }
+
+  days
+}
+
 fn evenings_ahead(
   first: Date,
   asked: Span,
@@ -385,7 +398,7 @@ fn evenings_ahead(
   expected: History,
 ) -> List<Evening> {
   var evenings = List<Evening>()
-  for days in 0..days_searched {
+  for days in 0..days_in_view(first, asked, book) {
     date = first.plus_days(days) else break
     if expected.get(date) is some(:played(program)) {
       evenings.push(Evening { date, options: [program] })

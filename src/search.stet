@@ -4,8 +4,13 @@ import random
 import ./passengers { Group }
 import ./schedule { Evening, Schedule }
 
-const restarts = 100
+const most_restarts = 100
 const changes_per_restart = 4
+
+// A descent tries each pair of open evenings, so past four weeks of them there are fewer restarts.
+fn restarts(open_count: Size) -> Int {
+  min(most_restarts, most_restarts * 28 * 28 / (open_count * open_count))
+}
 
 // Returns the position of the option that it picks for each evening. The evenings have to be in
 // order of date. The same input always gives the same picks, which are the first options unless
@@ -20,7 +25,7 @@ pub fn choose(groups: [Group], evenings: [Evening]) -> List<Int> {
 
   // One descent can stop short of the best plan, so shake up the best so far and descend again.
   var best = copy trial.picks, lowest = trial.cost, rng = random.new(1)
-  for _ in 0..restarts {
+  for _ in 0..restarts(open.size) {
     if lowest.repeats == 0 { break }
     for at in open { trial.set(at, best[at]) }
     for at in rng.sample(open, min(changes_per_restart, open.size)) {
