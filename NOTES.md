@@ -1,7 +1,7 @@
 # Notes
 
 ## Open questions
-- **Should `--show` change an evening that's already printed?** Not while its show or its standby can play, since rule 5 outranks the ticket. Naming another show is refused. Naming the one that goes on is like a plain `plan` or `print`, so it's listed as `printed`, with its printed songs and not its present ones. The alternative is an exception to rule 5 for a named show.
+None.
 
 ## Rules that must always hold
 1. A passenger counts as recognizing a show or a song exactly when they're aboard that evening, and were aboard on an earlier evening when it played. Nobody counts twice.
@@ -20,6 +20,7 @@
 14. With `--show`, I get the show that I named or a refusal, never another show in its place.
 15. Naming a show changes no other evening, and nothing else that I entered.
 16. Of equally fresh standbys, I get one that the fewest of that evening's passengers are due to see later.
+17. `--show` never replaces a printed show that goes on, and naming that show keeps its printed songs.
 
 ## Other rules
 - A group is aboard for the evening of the day that it boards, and not for that of the day that it leaves.
@@ -29,7 +30,7 @@
 - Nothing is assumed of seas or performers that haven't been entered. A performer is unavailable until entered, and without a sea entry or `--assume-sea` only a show with no limit is chosen.
 - A performer whose entries end may just not be entered yet, so no fresh show is held back to cover for them until `unavailable` says so.
 - Seas exactly at a show's limit are within it. Heights have at most two decimal places.
-- Names ignore case, invisible characters and the spaces around them, and keep their first spelling. Any run of spaces inside one counts as one space. ‘ and ’ match ', and “ and ” match ", but other punctuation counts. Songs with one name are one song, in any show.
+- Names ignore case, invisible characters and the spaces around them, and keep their first spelling. Any run of spaces inside one counts as one space. ‘ and ’ match ', and “ and ” match ", but other punctuation counts. Turkish ı and İ don't match I and i, and a name with a direction mark is refused. Songs with one name are one song, in any show.
 - Look-alike names that a logbook already has apart stay apart, and a typed name means the one that it's closest to.
 - A performer who's in no show is refused, as a likely misspelling. So is `show --replace` for a name that isn't in the repertoire, even a retired show's.
 - `played` refuses a date after today's on this computer. Nothing else reads the clock.

@@ -196,6 +196,16 @@ test "names that were saved apart by their quotes stay apart, even in one entry"
   })
 }
 
+test "Turkish ı and İ don't match I and i, and a direction mark is refused" with scenarios {
+  with_lounge(() => {
+    expect lounge("show Gece -s Kış -s KIŞ -s İzmir -s izmir")
+      .ends_with("Songs: Kış, KIŞ, İzmir, izmir")
+    for mark in ["\u{200e}", "\u{200f}", "\u{61c}"] {
+      expect run_command("played 2025-03-01 Gece{mark}").exit_code == 2
+    }
+  })
+}
+
 test "nothing can be given a name that can't be seen" with scenarios {
   arguments = each(
     "show \u{200b}",
