@@ -122,9 +122,7 @@ fn Party.is_ashore(self, at: Int) -> Bool {
   not @is_aboard[at] and @is_aboard[..at].has(true) and @is_aboard[at..].has(true)
 }
 
-fn number<K: Key + Copy>(edit numbers: Map<K, Int>, key: K) -> Int {
-  from key
-
+fn number<K: Key + Copy>(edit numbers: Map<K, Int>, take key: K) -> Int {
   numbers.get_or_insert(key, numbers.size)
 }
 
@@ -155,6 +153,7 @@ fn Schedule.mark(edit self, at: Int, is_playing: Bool) {
 }
 
 fn Schedule.mark_item(edit self, item: Int, is_song: Bool, at: Int, is_playing: Bool) {
+  // Most showings are in the past, so a search from the end beats a binary one.
   position =
     @showings[item].find_last_where(showing => showing.slot < at).map(last => last + 1) else 0
   if is_playing {
