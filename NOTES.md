@@ -1,7 +1,7 @@
 # Notes
 
 ## Open questions
-None.
+- **Should a standby avoid the other evenings' standbys?** It doesn't, beyond the previous evening's, since later evenings count as Expected counts earlier ones, and that leaves standbys out. So one show can be the standby for both the 1st and the 7th while fresh ones go unused, and storms on both nights would repeat it.
 
 ## Rules that must always hold
 1. A passenger counts as recognizing a show or a song exactly when they're aboard that evening, and were aboard on an earlier evening when it played. Nobody counts twice.
