@@ -1473,6 +1473,90 @@ test "a logbook from before records kept their first songs has the same counts" 
   })
 }
 
+// Three evenings have played, and the 6th is printed. Ana and Cy are away on the 4th, the 5th is
+// rough, and Di is never entered.
+const mid_voyage = `{"shows":{`
+  + `"Revue":{"songs":["Memory","Cabaret"],"performers":["Ana"],"max_sea":2.5},`
+  + `"Piano":{"songs":["Memory","Imagine"],"performers":["Bo"]},`
+  + `"Aerial":{"songs":[],"performers":["Cy"],"max_sea":1.5},`
+  + `"Magic":{"songs":[],"performers":["Di"]}},`
+  + `"groups":{`
+  + `"Miami":{"people":1200,"stays":[{"boards":"2025-03-01","leaves":"2025-03-08"}]},`
+  + `"Nassau":{"people":300,"stays":[{"boards":"2025-03-03","leaves":"2025-03-10"}]}},`
+  + `"conditions":{"seas":[`
+  + `{"dates":"2025-03-01..2025-03-07","height":1.0},{"dates":"2025-03-05","height":2.5}],`
+  + `"performers":[`
+  + `{"dates":"2025-03-01..2025-03-07","performers":["Ana","Bo","Cy"],"are_available":true},`
+  + `{"dates":"2025-03-04","performers":["Ana","Cy"],"are_available":false}]},`
+  + `"history":{`
+  + `"2025-03-01":{"played":{"shows":["Revue"],"songs":["Memory"],`
+  + `"billed":{"Revue":["Memory","Cabaret"]}}},`
+  + `"2025-03-02":{"played":{"shows":["Piano"],"songs":["Memory","Imagine"],`
+  + `"billed":{"Piano":["Memory","Imagine"]}}},`
+  + `"2025-03-03":{"played":{"shows":["Revue"],"songs":["Memory","Cabaret"],`
+  + `"billed":{"Revue":["Memory","Cabaret"]}}}},`
+  + `"printed":{"2025-03-06":{"show":"Piano","songs":["Memory","Imagine"]}}}`
+
+test "a saved voyage goes on through an overland trip, a cancellation and a retirement"
+    with scenarios {
+  with_lounge(() => {
+    write_file("lounge.json", mid_voyage)
+    expect lounge("split miami Overland --people 40") == """
+      Miami     1,160  boards 2025-03-01, leaves 2025-03-08
+      Overland     40  boards 2025-03-01, leaves 2025-03-08
+      """
+
+    expect lounge("leave overland 2025-03-02")
+      == "Overland  40  boards 2025-03-01, leaves 2025-03-02"
+    expect lounge("rejoin Overland --on 2025-03-04 --until 2025-03-08")
+      == "Overland  40  boards 2025-03-01, leaves 2025-03-02; boards 2025-03-04, leaves 2025-03-08"
+    expect lounge("seen 2025-03-05") == """
+      Aboard on 2025-03-05: 1,500
+      Show or song   Seen  By
+      Revue         1,500  Miami, Nassau, Overland
+        Memory      1,500  Miami, Nassau, Overland
+        Cabaret     1,460  Miami, Nassau
+      Piano         1,160  Miami
+        Memory      1,500  Miami, Nassau, Overland
+        Imagine     1,160  Miami
+      Aerial            0
+      Magic             0
+      """
+
+    expect lounge("possible 2025-03-05") == """
+      Seas on 2025-03-05: 2.5 m
+      Revue   can play
+      Piano   can play
+      Aerial  can't play: seas of 2.5 m are over its limit of 1.5 m
+      Magic   can't play: Di isn't available
+      """
+
+    expect lounge("cancel 2025-03-03") == """
+      2025-03-03: canceled
+      This replaces: played Revue (Memory, Cabaret)
+      """
+
+    expect lounge("retire piano") == """
+      Piano is out of the repertoire.
+      Piano was printed for 2025-03-06, but can't play: it's out of the repertoire.
+      """
+
+    expect lounge("plan 2025-03-02..2025-03-05") == """
+      Evening         Aboard  Status            Program     Seen  Expected
+      Sun 2025-03-02   1,160  played            Piano          0         0
+                                                  Memory   1,160     1,160
+                                                  Imagine      0         0
+      Mon 2025-03-03   1,460  canceled
+      Tue 2025-03-04   1,500  nothing can play
+      Wed 2025-03-05   1,500  draft             Revue      1,200     1,200
+                                                  Memory   1,200     1,200
+                                                  Cabaret      0         0
+
+      Piano was printed for 2025-03-06, but can't play: it's out of the repertoire.
+      """
+  })
+}
+
 test "a damaged logbook is never overwritten" with scenarios {
   damaged = each("", `{"shows":`, `{"unknown":1}`, `{"shows":{"Piano":{"max_sea":-1}}}`)
   with_lounge(() => {
