@@ -26,6 +26,8 @@ pub fn Span.has(self, date: Date) -> Bool {
   @first <= date <= @last
 }
 
+pub fn Span.list(self) -> List<Date> { @first.through(@last) }
+
 test "a span reads back as it was written" (span: Span) { expect Span.read("{span}") == span }
 
 expect Span.read(each("", "..", "2025-03-01..", "2025-03-02..2025-03-01", "2025-02-30")) is none

@@ -14,19 +14,22 @@ import ./standby
 const days_searched = 14
 const days_kept = 7
 
-pub data Night { date: Date, bill: Bill? }
+pub data Plan {
+  dates: Span,
 
-// `expected` is what the history will be if every evening goes ahead as planned, so it has none of
-// the `standbys`.
-pub data Plan { nights: List<Night>, expected: History, standbys: Map<Date, Bill> }
+  // What each evening gets, as it would be printed. One that's recorded or unfilled has no entry.
+  lineups: Map<Date, Lineup>,
 
-pub fn Plan.lineup(self, night: Night) -> Lineup? {
-  Lineup.of(try night.bill, @standbys.get(night.date))
+  // What the history will be if every evening goes ahead as planned, so it has no standbys.
+  expected: History,
 }
 
+// The show that's to go on that evening.
+pub spec fn Plan.bill(self, date: Date) -> Bill? { @lineups.get(date)?.first() }
+
 // A chosen show has its performers, and no entered seas beyond its limit.
-spec fn is_possible(book: Logbook, night: Night) -> Bool {
-  if night.bill is some(bill) { book.may_play(bill.show, night.date) } else { true }
+spec fn is_possible(book: Logbook, date: Date, chosen: Bill?) -> Bool {
+  if chosen is some(bill) { book.may_play(bill.show, date) } else { true }
 }
 
 // The show can play, or else it could in the assumed seas, and another can be its standby.
@@ -41,21 +44,21 @@ spec fn is_eligible(book: Logbook, assumed_sea: Meters?, name: Name, date: Date)
 
 // An evening that was played or canceled isn't planned again, and no other audience goes without a
 // show that could play.
-spec fn is_filled_if_open(book: Logbook, assumed_sea: Meters?, night: Night) -> Bool {
-  if book.history.has(night.date) { return night.bill is none }
-  night.bill is not none
-    or (every _, group in book.groups { not group.is_aboard(night.date) })
-    or (every name, _ in book.shows { not is_eligible(book, assumed_sea, name, night.date) })
+spec fn is_filled_if_open(book: Logbook, assumed_sea: Meters?, date: Date, chosen: Bill?) -> Bool {
+  if book.history.has(date) { return chosen is none }
+  chosen is not none
+    or (every _, group in book.groups { not group.is_aboard(date) })
+    or (every name, _ in book.shows { not is_eligible(book, assumed_sea, name, date) })
 }
 
 // A printed evening keeps its show and its songs for as long as that show stands, and otherwise has
 // its standby's if that can play.
-spec fn follows_printed(book: Logbook, night: Night) -> Bool {
-  printed = book.printed.get(night.date) else return true
-  if book.history.has(night.date) { return true }
-  if book.first_stands(printed, night.date) { return night.bill == printed.first() }
+spec fn follows_printed(book: Logbook, date: Date, chosen: Bill?) -> Bool {
+  printed = book.printed.get(date) else return true
+  if book.history.has(date) { return true }
+  if book.first_stands(printed, date) { return chosen == printed.first() }
   reserve = printed.standby else return true
-  not book.can_play(reserve.show, night.date) or night.bill == reserve
+  not book.can_play(reserve.show, date) or chosen == reserve
 }
 
 // A printed standby is kept while it can play. Another is chosen just for one that's lost, or for a
@@ -63,18 +66,22 @@ spec fn follows_printed(book: Logbook, night: Night) -> Bool {
 pub spec fn has_right_standby(
   book: Logbook,
   expected: History,
-  night: Night,
-  listed: Bill?,
+  date: Date,
+  lineup: Lineup,
 ) -> Bool {
-  bill = night.bill else return listed is none
-  if book.standing_lineup(night.date) is some(held) {
-    reserve = held.standby else return listed is none
-    if book.can_play(reserve.show, night.date) { return listed == reserve }
-  } else if book.can_play(bill.show, night.date) {
-    return listed is none
+  if book.standing_lineup(date) is some(held) {
+    reserve = held.standby else return lineup.standby is none
+    if book.can_play(reserve.show, date) { return lineup.standby == reserve }
+  } else if book.can_play(lineup.show, date) {
+    return lineup.standby is none
   }
 
-  standby.is_freshest(book, expected, bill.show, night.date, listed)
+  standby.is_freshest(book, expected, lineup.show, date, lineup.standby)
+}
+
+// No standby is listed without its performers, or in seas that it might not manage.
+spec fn has_safe_standby(book: Logbook, date: Date, lineup: Lineup) -> Bool {
+  if lineup.standby is some(bill) { book.can_play(bill.show, date) } else { true }
 }
 
 // What really happened is never overridden, so a canceled show isn't expected either.
@@ -83,19 +90,24 @@ spec fn keeps_history(book: Logbook, expected: History) -> Bool {
 }
 
 // A show that's newly chosen is eligible, and has an audience and its present songs.
-spec fn is_printed_or_current(book: Logbook, assumed_sea: Meters?, night: Night) -> Bool {
-  bill = night.bill else return true
-  book.standing_bill(night.date) == bill
-    or (is_eligible(book, assumed_sea, bill.show, night.date)
+spec fn is_printed_or_current(
+  book: Logbook,
+  assumed_sea: Meters?,
+  date: Date,
+  chosen: Bill?,
+) -> Bool {
+  bill = chosen else return true
+  book.standing_bill(date) == bill
+    or (is_eligible(book, assumed_sea, bill.show, date)
       and book.shows.get(bill.show)?.songs == bill.songs
-      and any _, group in book.groups { group.is_aboard(night.date) })
+      and any _, group in book.groups { group.is_aboard(date) })
 }
 
-pub spec fn is_allowed(book: Logbook, assumed_sea: Meters?, night: Night) -> Bool {
-  is_possible(book, night)
-    and is_filled_if_open(book, assumed_sea, night)
-    and follows_printed(book, night)
-    and is_printed_or_current(book, assumed_sea, night)
+pub spec fn is_allowed(book: Logbook, assumed_sea: Meters?, date: Date, chosen: Bill?) -> Bool {
+  is_possible(book, date, chosen)
+    and is_filled_if_open(book, assumed_sea, date, chosen)
+    and follows_printed(book, date, chosen)
+    and is_printed_or_current(book, assumed_sea, date, chosen)
 }
 
 // This show is expected to play on this evening. With no show, just what's recorded is expected.
@@ -117,37 +129,43 @@ spec fn is_expected_as_entered(book: Logbook, expected: History, date: Date) -> 
 }
 
 pub fn plan(book: Logbook, dates: Span, assumed_sea: Meters? = none) -> Plan {
-  claim result.nights.map(night => night.date) == dates.first.through(dates.last)
-  claim every night in result.nights { is_possible(book, night) }
-  claim every night in result.nights { is_filled_if_open(book, assumed_sea, night) }
-  claim every night in result.nights { follows_printed(book, night) }
-  claim every night in result.nights { is_printed_or_current(book, assumed_sea, night) }
+  claim result.dates == dates and every date, _ in result.lineups { dates.has(date) }
+  claim every date in dates.list() { is_possible(book, date, result.bill(date)) }
+  claim every date in dates.list() {
+    is_filled_if_open(book, assumed_sea, date, result.bill(date))
+  }
+
+  claim every date in dates.list() { follows_printed(book, date, result.bill(date)) }
+  claim every date in dates.list() {
+    is_printed_or_current(book, assumed_sea, date, result.bill(date))
+  }
+
   claim keeps_history(book, result.expected)
-  claim every night in result.nights { is_expected(book, result.expected, night.date, night.bill) }
+  claim every date in dates.list() { is_expected(book, result.expected, date, result.bill(date)) }
   claim every date: Date {
     dates.has(date) or is_expected_as_entered(book, result.expected, date)
   }
 
-  claim every night in result.nights {
-    has_right_standby(book, result.expected, night, result.standbys.get(night.date))
+  claim every date, lineup in result.lineups {
+    has_right_standby(book, result.expected, date, lineup)
   }
 
-  // No standby is listed without its performers, or in seas that it might not manage.
-  claim every date, bill in result.standbys { book.can_play(bill.show, date) }
+  claim every date, lineup in result.lineups { has_safe_standby(book, date, lineup) }
 
-  var nights = List<Night>(), expected = with_printed_played(book), picks = Map<Date, Int>()
-  for date in dates.first.through(dates.last) {
-    invariant every night in nights { is_expected(book, expected, night.date, night.bill) }
+  var bills = Map<Date, Bill>(), expected = with_printed_played(book), picks = Map<Date, Int>()
+  evenings = dates.list()
+  for at, date in evenings {
     invariant every other: Date {
-      nights.any(night => night.date == other) or is_expected_as_entered(book, expected, other)
+      if evenings[..at].has(other) {
+        is_allowed(book, assumed_sea, other, bills.get(other))
+          and is_expected(book, expected, other, bills.get(other))
+      } else {
+        not bills.has(other) and is_expected_as_entered(book, expected, other)
+      }
     }
 
-    prove every night in nights { night.date != date }
-    bills = candidates(book, assumed_sea, date)
-    if bills.is_empty() {
-      nights.push(Night { date, bill: none })
-      continue
-    }
+    offered = candidates(book, assumed_sea, date)
+    if offered.is_empty() { continue }
 
     if not picks.has(date) {
       picks = pick_from(evenings_ahead(date, dates, book, assumed_sea, expected), book, expected)
@@ -158,13 +176,12 @@ pub fn plan(book: Logbook, dates: Span, assumed_sea: Meters? = none) -> Plan {
       picks = Map.of_pairs([(date, fresher)])
     }
 
-    bill = bills[picks[date]]
-    nights.push(Night { date, bill })
+    bill = offered[picks[date]]
+    bills[date] = bill
     expected[date] = :played(Program.of(bill))
   }
 
-  standbys = standbys_for(nights, book, expected)
-  Plan { nights, expected, standbys }
+  Plan { dates, lineups: with_standbys(bills, book, expected), expected }
 }
 
 // The evening isn't recorded, and either goes on with this show as printed or can be given it.
@@ -183,17 +200,19 @@ pub spec fn gives_show(
   date: Date,
   planned: Plan,
 ) -> Bool {
-  [night] = planned.nights else return false
-  night.date == date
-    and night.bill?.show == show
-    and is_allowed(book, assumed_sea, night)
+  lineup = planned.lineups.get(date) else return false
+  planned.dates == Span { first: date, last: date }
+    and lineup.show == show
+    and is_allowed(book, assumed_sea, date, lineup.first())
     and keeps_history(book, planned.expected)
-    and is_expected(book, planned.expected, date, night.bill)
-    and (every other: Date {
-      other == date or is_expected_as_entered(book, planned.expected, other)
-    })
-    and has_right_standby(book, planned.expected, night, planned.standbys.get(date))
-    and every evening, bill in planned.standbys { book.can_play(bill.show, evening) }
+    and is_expected(book, planned.expected, date, lineup.first())
+    and has_right_standby(book, planned.expected, date, lineup)
+    and has_safe_standby(book, date, lineup)
+    and every other: Date {
+      other == date
+        or (not planned.lineups.has(other)
+          and is_expected_as_entered(book, planned.expected, other))
+    }
 }
 
 // Plans one evening with this show in place of the search's pick, if it's among the candidates.
@@ -202,52 +221,36 @@ pub fn plan_with(book: Logbook, date: Date, show: Name, assumed_sea: Meters?) ->
   claim if result is some(planned) { gives_show(book, assumed_sea, show, date, planned) }
 
   bill = try candidates(book, assumed_sea, date).first_where(offered => offered.show == show)
-  nights: List<Night> = [Night { date, bill }]
-  var expected = with_printed_played(book)
+  var bills = Map<Date, Bill>(), expected = with_printed_played(book)
+  bills[date] = bill
   expected[date] = :played(Program.of(bill))
-  standbys = standbys_for(nights, book, expected)
-  Plan { nights, expected, standbys }
+  lineups = with_standbys(bills, book, expected)
+  Plan { dates: Span { first: date, last: date }, lineups, expected }
 }
 
-// A standby adds nothing to what's expected, so these can wait until the shows are settled.
-fn standbys_for(nights: [Night], book: Logbook, expected: History) -> Map<Date, Bill> {
-  proved require every at, night in nights {
-    every earlier in nights[..at] { earlier.date != night.date }
+// Gives each evening's show the standby that it needs, if any. The evenings have to be in order. A
+// standby adds nothing to what's expected, so this can wait until all the shows are settled.
+fn with_standbys(bills: Map<Date, Bill>, book: Logbook, expected: History) -> Map<Date, Lineup> {
+  claim every date: Date { result.get(date)?.first() == bills.get(date) }
+  claim every date, lineup in result {
+    has_right_standby(book, expected, date, lineup) and has_safe_standby(book, date, lineup)
   }
 
-  claim every night in nights {
-    has_right_standby(book, expected, night, result.get(night.date))
+  var lineups = Map<Date, Lineup>()
+  for date, bill in bills {
+    previous = previous_standby(date, book, lineups)
+    lineups[date] = Lineup.of(bill, standby_for(book, expected, bill, date, previous))
   }
 
-  claim every date, bill in result { book.can_play(bill.show, date) }
-
-  var standbys = Map<Date, Bill>()
-  for at, night in nights {
-    invariant every done in nights[..at] {
-      has_right_standby(book, expected, done, standbys.get(done.date))
-    }
-
-    invariant every date, _ in standbys {
-      any done in nights[..at] { done.date == date }
-    }
-
-    previous = previous_standby(night.date, book, standbys)
-    if standby_for(night, book, expected, previous) is some(chosen) {
-      standbys[night.date] = chosen
-    }
-  }
-
-  standbys
+  lineups
 }
 
-fn standby_for(night: Night, book: Logbook, expected: History, previous: Name?) -> Bill? {
-  claim has_right_standby(book, expected, night, result)
-  claim if result is some(chosen) { book.can_play(chosen.show, night.date) }
+fn standby_for(book: Logbook, expected: History, bill: Bill, date: Date, previous: Name?) -> Bill? {
+  claim has_right_standby(book, expected, date, Lineup.of(bill, result))
+  claim has_safe_standby(book, date, Lineup.of(bill, result))
 
-  bill = try night.bill
-  if not needs_standby(book, bill, night.date) { return none }
-  book.ready_standby(night.date)
-    else standby.choose(book, expected, bill.show, night.date, previous)
+  if not needs_standby(book, bill, date) { return none }
+  book.ready_standby(date) else standby.choose(book, expected, bill.show, date, previous)
 }
 
 // A first choice goes on having a standby once its seas are entered, if it was printed with one.
@@ -256,9 +259,9 @@ fn needs_standby(book: Logbook, bill: Bill, date: Date) -> Bool {
   book.obstacle(bill.show, date) is not none
 }
 
-fn previous_standby(date: Date, book: Logbook, standbys: Map<Date, Bill>) -> Name? {
+fn previous_standby(date: Date, book: Logbook, lineups: Map<Date, Lineup>) -> Name? {
   eve = try date.plus_days(-1)
-  standbys.get(eve)?.show else book.ready_standby(eve)?.show
+  lineups.get(eve)?.standby?.show else book.ready_standby(eve)?.show
 }
 
 fn with_printed_played(book: Logbook) -> History {
@@ -283,8 +286,8 @@ fn with_printed_played(book: Logbook) -> History {
 }
 
 fn candidates(book: Logbook, assumed_sea: Meters?, date: Date) -> List<Bill> {
-  claim every offered in result { is_allowed(book, assumed_sea, Night { date, bill: offered }) }
-  claim if result.is_empty() { is_allowed(book, assumed_sea, Night { date, bill: none }) }
+  claim every offered in result { is_allowed(book, assumed_sea, date, offered) }
+  claim if result.is_empty() { is_allowed(book, assumed_sea, date, none) }
   claim every show: Name {
     result.any(offered => offered.show == show) == is_open_to(book, assumed_sea, show, date)
   }

@@ -212,5 +212,8 @@ test "assuming a sea chooses the shows that entering it would" (
 
   assumed = plan(book, Notice.week.span(0), assumed_sea: 2)
   book.conditions.enter_sea(Notice.season.span(0), 2)
-  expect assumed.nights == plan(book, Notice.week.span(0)).nights
+  entered = plan(book, Notice.week.span(0))
+  for date in Notice.week.span(0).list() {
+    expect assumed.lineups.get(date)?.first() == entered.lineups.get(date)?.first()
+  }
 }

@@ -7,10 +7,12 @@ pub type Meters = Decimal(2) where it >= 0, "a wave height can't be negative"
 // A show with no `max_sea` can play in any sea.
 pub data Show { songs: List<Name> = [], performers: List<Name> = [], max_sea: Meters? = none }
 
-// A show as it's announced for one evening.
+// A show with the songs that are planned or printed for it on one evening.
 pub data Bill { show: Name, songs: List<Name> }
 
-// All that's announced for one evening: a show and its songs, and any standby for it.
+// All that's planned or printed for one evening: a show and its songs, and any standby for it. The
+// first two fields repeat Bill's because they're saved, and logbooks from before there were
+// standbys have just a Bill in this place.
 pub data Lineup { show: Name, songs: List<Name>, standby: Bill? = none }
 
 pub fn Lineup.of(first: Bill, standby: Bill? = none) -> Lineup {

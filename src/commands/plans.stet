@@ -8,7 +8,7 @@ import /src/exposure
 import /src/history { Item, Program }
 import /src/logbook { Logbook, keeps_printed, only_printed_differs }
 import /src/names { Name }
-import /src/planner { Night, Plan, gives_show, is_expected, is_open_to }
+import /src/planner { Plan, gives_show, is_expected, is_open_to }
 import /src/repertoire { Lineup, Meters }
 import /src/standby { qualifies }
 import ./named_show
@@ -60,9 +60,9 @@ pub fn print(edit book: Logbook, options: PlanOptions) -> Text {
     result == report(book, drafted) + footnotes(old book, options.dates)
   }
 
-  claim if succeeds {
-    every night in drafted.nights {
-      book.history.has(night.date) or holds_as_listed(old book, book, drafted, night)
+  claim every date: Date {
+    if succeeds and options.dates.has(date) and not book.history.has(date) {
+      holds_as_listed(old book, book, date, drafted.lineups.get(date))
     }
   }
 
@@ -85,23 +85,21 @@ pub fn print(edit book: Logbook, options: PlanOptions) -> Text {
   plan = choose(book, options)
 
   // With or without a named show, the plan follows the same rules.
-  prove every night in plan.nights { planner.is_allowed(book, options.assumed_sea, night) }
-  prove every night in plan.nights { is_expected(book, plan.expected, night.date, night.bill) }
-  prove every night in plan.nights {
-    planner.has_right_standby(book, plan.expected, night, plan.standbys.get(night.date))
+  prove plan.dates == options.dates
+  prove every date: Date {
+    if plan.dates.has(date) {
+      planner.is_allowed(book, options.assumed_sea, date, plan.bill(date))
+        and is_expected(book, plan.expected, date, plan.bill(date))
+    }
   }
 
-  prove every date: Date {
-    options.dates.has(date) == any night in plan.nights { night.date == date }
+  prove every date, lineup in plan.lineups {
+    planner.has_right_standby(book, plan.expected, date, lineup)
   }
 
   // These come first, to say why a printed show is being replaced.
   notes = footnotes(book, options.dates)
   hold(edit book, plan)
-  prove every night in plan.nights {
-    book.history.has(night.date) or holds_as_listed(old book, book, plan, night)
-  }
-
   report(book, plan) + notes
 }
 
@@ -111,45 +109,37 @@ spec fn is_safe_to_print(book: Logbook, lineup: Lineup, date: Date) -> Bool {
 }
 
 // The one thing that's held without being listed is a lost standby that nothing could replace.
-spec fn holds_as_listed(was: Logbook, now: Logbook, plan: Plan, night: Night) -> Bool {
-  now.printed.get(night.date) == plan.lineup(night)
-    or (now.printed.get(night.date) == was.printed.get(night.date)
-      and was.printed.get(night.date) is some(held)
-      and night.bill == held.first()
-      and not plan.standbys.has(night.date)
-      and was.ready_standby(night.date) is none)
+spec fn holds_as_listed(was: Logbook, now: Logbook, date: Date, listed: Lineup?) -> Bool {
+  now.printed.get(date) == listed
+    or (now.printed.get(date) == was.printed.get(date)
+      and was.printed.get(date) is some(held)
+      and listed == Lineup.of(held.first())
+      and was.ready_standby(date) is none)
 }
 
 // A recorded evening keeps whatever was printed for it, in case its record is forgotten.
 fn hold(edit book: Logbook, plan: Plan) {
-  proved require every at, night in plan.nights {
-    every earlier in plan.nights[..at] { earlier.date != night.date }
-  }
-
   claim only_printed_differs(old book, book) and keeps_printed(old book, book)
-  claim every night in plan.nights {
-    book.history.has(night.date)
-      or book.printed.get(night.date) == (old book).reprinted(night.date, plan.lineup(night))
-  }
-
   claim every date: Date {
-    (not book.history.has(date) and any night in plan.nights { night.date == date })
-      or book.printed.get(date) == (old book).printed.get(date)
+    if plan.dates.has(date) and not book.history.has(date) {
+      book.printed.get(date) == (old book).reprinted(date, plan.lineups.get(date))
+    } else {
+      book.printed.get(date) == (old book).printed.get(date)
+    }
   }
 
-  for at, night in plan.nights {
+  evenings = plan.dates.list()
+  for at, date in evenings {
     invariant only_printed_differs(old book, book) and keeps_printed(old book, book)
-    invariant every done in plan.nights[..at] {
-      book.history.has(done.date)
-        or book.printed.get(done.date) == (old book).reprinted(done.date, plan.lineup(done))
+    invariant every other: Date {
+      if evenings[..at].has(other) and not book.history.has(other) {
+        book.printed.get(other) == (old book).reprinted(other, plan.lineups.get(other))
+      } else {
+        book.printed.get(other) == (old book).printed.get(other)
+      }
     }
 
-    invariant every date: Date {
-      (not book.history.has(date) and any done in plan.nights[..at] { done.date == date })
-        or book.printed.get(date) == (old book).printed.get(date)
-    }
-
-    if not book.history.has(night.date) { book.print(night.date, plan.lineup(night)) }
+    if not book.history.has(date) { book.print(date, plan.lineups.get(date)) }
   }
 }
 
@@ -178,12 +168,12 @@ fn footnotes(book: Logbook, dates: Span) -> Text {
 
 fn report(book: Logbook, plan: Plan) -> Text {
   var rows: List<List<Text>> = [["Evening", "Aboard", "Status", "Program", "Seen", "Expected"]]
-  for night in plan.nights {
-    listed = listing(book, plan, night.date)
+  for date in plan.dates.list() {
+    listed = listing(book, plan, date)
     heading: List<Text> = [
-      "{zone.format("%a", night.date.start_of_day())} {night.date}",
+      "{zone.format("%a", date.start_of_day())} {date}",
       listed.aboard.with_commas(),
-      status(book, night),
+      status(book, plan, date),
     ]
 
     rows += rows_under(heading, listed.lines)
@@ -214,7 +204,7 @@ fn listing(book: Logbook, plan: Plan, date: Date) -> Listing {
     result.lines.is_empty()
   }
 
-  claim if plan.standbys.get(date) is some(listed) {
+  claim if plan.lineups.get(date)?.standby is some(listed) {
     result.standby.map(line => line.item) == Program.of(listed).items()
   } else {
     result.standby.is_empty()
@@ -229,7 +219,7 @@ fn listing(book: Logbook, plan: Plan, date: Date) -> Listing {
     []
   }
 
-  standby_items: List<Item> = if plan.standbys.get(date) is some(bill) {
+  standby_items: List<Item> = if plan.lineups.get(date)?.standby is some(bill) {
     Program.of(bill).items()
   } else {
     []
@@ -265,12 +255,12 @@ fn cells(line: Line) -> List<Text> {
   [label, line.seen.with_commas(), line.expected.with_commas()]
 }
 
-fn status(book: Logbook, night: Night) -> Text {
-  if book.history.get(night.date) is some(outcome) {
+fn status(book: Logbook, plan: Plan, date: Date) -> Text {
+  if book.history.get(date) is some(outcome) {
     return if outcome is :canceled { "canceled" } else { "played" }
   }
 
-  if book.standing_bill(night.date) is not none { return "printed" }
-  if night.bill is not none { return "draft" }
-  if book.has_audience(night.date) { "nothing can play" } else { "nobody aboard" }
+  if book.standing_bill(date) is not none { return "printed" }
+  if plan.lineups.has(date) { return "draft" }
+  if book.has_audience(date) { "nothing can play" } else { "nobody aboard" }
 }
