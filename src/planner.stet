@@ -1,5 +1,8 @@
-// Fills the coming evenings. The rules decide each evening's candidates, and the search picks one.
+// Fills the coming evenings. Each gets one of its candidates, and then a standby if it needs one.
 import time { Date }
+import ./candidates {
+  follows_printed, is_allowed, is_filled_if_open, is_open_to, is_possible, is_printed_or_current,
+}
 import ./dates { Span }
 import ./history { History, Program }
 import ./logbook { Logbook }
@@ -27,40 +30,6 @@ pub data Plan {
 // The show that's to go on that evening.
 pub spec fn Plan.bill(self, date: Date) -> Bill? { @lineups.get(date)?.first() }
 
-// A chosen show has its performers, and no entered seas beyond its limit.
-spec fn is_possible(book: Logbook, date: Date, chosen: Bill?) -> Bool {
-  if chosen is some(bill) { book.may_play(bill.show, date) } else { true }
-}
-
-// The show can play, or else it could in the assumed seas, and another can be its standby.
-spec fn is_eligible(book: Logbook, assumed_sea: Meters?, name: Name, date: Date) -> Bool {
-  book.can_play(name, date)
-    or (book.may_play(name, date)
-      and assumed_sea is some(height)
-      and book.shows.get(name)?.max_sea is some(limit)
-      and height <= limit
-      and any other, _ in book.shows { standby.qualifies(book, other, name, date) })
-}
-
-// An evening that was played or canceled isn't planned again, and no other audience goes without a
-// show that could play.
-spec fn is_filled_if_open(book: Logbook, assumed_sea: Meters?, date: Date, chosen: Bill?) -> Bool {
-  if book.history.has(date) { return chosen is none }
-  chosen is not none
-    or (every _, group in book.groups { not group.is_aboard(date) })
-    or (every name, _ in book.shows { not is_eligible(book, assumed_sea, name, date) })
-}
-
-// A printed evening keeps its show and its songs for as long as that show stands, and otherwise has
-// its standby's if that can play.
-spec fn follows_printed(book: Logbook, date: Date, chosen: Bill?) -> Bool {
-  printed = book.printed.get(date) else return true
-  if book.history.has(date) { return true }
-  if book.first_stands(printed, date) { return chosen == printed.first() }
-  reserve = printed.standby else return true
-  not book.can_play(reserve.show, date) or chosen == reserve
-}
-
 // A printed standby is kept while it can play. Another is chosen just for one that's lost, or for a
 // new show that's waiting for its seas.
 pub spec fn has_right_standby(
@@ -87,27 +56,6 @@ spec fn has_safe_standby(book: Logbook, date: Date, lineup: Lineup) -> Bool {
 // What really happened is never overridden, so a canceled show isn't expected either.
 spec fn keeps_history(book: Logbook, expected: History) -> Bool {
   every date, outcome in book.history { expected.get(date) == outcome }
-}
-
-// A show that's newly chosen is eligible, and has an audience and its present songs.
-spec fn is_printed_or_current(
-  book: Logbook,
-  assumed_sea: Meters?,
-  date: Date,
-  chosen: Bill?,
-) -> Bool {
-  bill = chosen else return true
-  book.standing_bill(date) == bill
-    or (is_eligible(book, assumed_sea, bill.show, date)
-      and book.shows.get(bill.show)?.songs == bill.songs
-      and any _, group in book.groups { group.is_aboard(date) })
-}
-
-pub spec fn is_allowed(book: Logbook, assumed_sea: Meters?, date: Date, chosen: Bill?) -> Bool {
-  is_possible(book, date, chosen)
-    and is_filled_if_open(book, assumed_sea, date, chosen)
-    and follows_printed(book, date, chosen)
-    and is_printed_or_current(book, assumed_sea, date, chosen)
 }
 
 // This show is expected to play on this evening. With no show, just what's recorded is expected.
@@ -164,7 +112,7 @@ pub fn plan(book: Logbook, dates: Span, assumed_sea: Meters? = none) -> Plan {
       }
     }
 
-    offered = candidates(book, assumed_sea, date)
+    offered = candidates.for_evening(book, assumed_sea, date)
     if offered.is_empty() { continue }
 
     if not picks.has(date) {
@@ -182,14 +130,6 @@ pub fn plan(book: Logbook, dates: Span, assumed_sea: Meters? = none) -> Plan {
   }
 
   Plan { dates, lineups: with_standbys(bills, book, expected), expected }
-}
-
-// The evening isn't recorded, and either goes on with this show as printed or can be given it.
-pub spec fn is_open_to(book: Logbook, assumed_sea: Meters?, show: Name, date: Date) -> Bool {
-  if book.history.has(date) { return false }
-  if book.standing_bill(date) is some(printed) { return printed.show == show }
-  is_eligible(book, assumed_sea, show, date)
-    and any _, group in book.groups { group.is_aboard(date) }
 }
 
 // The plan is for just this evening, has this show, and keeps every rule that `plan` claims.
@@ -220,7 +160,8 @@ pub fn plan_with(book: Logbook, date: Date, show: Name, assumed_sea: Meters?) ->
   claim (result is not none) == is_open_to(book, assumed_sea, show, date)
   claim if result is some(planned) { gives_show(book, assumed_sea, show, date, planned) }
 
-  bill = try candidates(book, assumed_sea, date).first_where(offered => offered.show == show)
+  bill =
+    try candidates.for_evening(book, assumed_sea, date).first_where(offered => offered.show == show)
   var bills = Map<Date, Bill>(), expected = with_printed_played(book)
   bills[date] = bill
   expected[date] = :played(Program.of(bill))
@@ -283,35 +224,6 @@ fn with_printed_played(book: Logbook) -> History {
   }
 
   expected
-}
-
-fn candidates(book: Logbook, assumed_sea: Meters?, date: Date) -> List<Bill> {
-  claim every offered in result { is_allowed(book, assumed_sea, date, offered) }
-  claim if result.is_empty() { is_allowed(book, assumed_sea, date, none) }
-  claim every show: Name {
-    result.any(offered => offered.show == show) == is_open_to(book, assumed_sea, show, date)
-  }
-
-  if book.history.has(date) { return [] }
-  if book.standing_bill(date) is some(bill) { return [bill] }
-  if not book.has_audience(date) { return [] }
-
-  book.shows.filter_map((name, show) => if can_choose(book, assumed_sea, name, date) {
-    Bill { show: name, songs: show.songs }
-  } else {
-    none
-  })
-}
-
-fn can_choose(book: Logbook, assumed_sea: Meters?, name: Name, date: Date) -> Bool {
-  claim result == is_eligible(book, assumed_sea, name, date)
-
-  obstacle = book.obstacle(name, date) else return true
-  obstacle is :unknown_sea
-    and assumed_sea is some(height)
-    and book.shows[name].max_sea is some(limit)
-    and height <= limit
-    and not standby.candidates(book, name, date).is_empty()
 }
 
 // A later evening looks short of shows while only some of its performers are entered, so the search
@@ -416,7 +328,7 @@ fn evenings_ahead(
       continue
     }
 
-    options = candidates(book, assumed_sea, date).map(bill => Program.of(bill))
+    options = candidates.for_evening(book, assumed_sea, date).map(bill => Program.of(bill))
     if not options.is_empty() { evenings.push(Evening { date, options }) }
   }
 

@@ -1,8 +1,9 @@
 // Gives an evening the show that the director names, or says why it can't have it.
 import time { Date }
+import /src/candidates { is_open_to }
 import /src/logbook { Logbook }
 import /src/names { Name }
-import /src/planner { Plan, gives_show, is_open_to }
+import /src/planner { Plan, gives_show }
 import /src/repertoire { Meters }
 import ./shows
 import ./wording { Refusal, explain }

@@ -3,12 +3,13 @@ import cli
 import time { Date }
 import unicode
 import zone
+import /src/candidates { is_allowed, is_open_to }
 import /src/dates { Span }
 import /src/exposure
 import /src/history { Item, Program }
 import /src/logbook { Logbook, keeps_printed, only_printed_differs }
 import /src/names { Name }
-import /src/planner { Plan, gives_show, is_expected, is_open_to }
+import /src/planner { Plan, gives_show, is_expected }
 import /src/repertoire { Lineup, Meters }
 import /src/standby { qualifies }
 import ./named_show
@@ -88,7 +89,7 @@ pub fn print(edit book: Logbook, options: PlanOptions) -> Text {
   prove plan.dates == options.dates
   prove every date: Date {
     if plan.dates.has(date) {
-      planner.is_allowed(book, options.assumed_sea, date, plan.bill(date))
+      is_allowed(book, options.assumed_sea, date, plan.bill(date))
         and is_expected(book, plan.expected, date, plan.bill(date))
     }
   }
