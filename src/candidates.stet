@@ -101,5 +101,5 @@ fn can_choose(book: Logbook, assumed_sea: Meters?, name: Name, date: Date) -> Bo
     and assumed_sea is some(height)
     and book.shows[name].max_sea is some(limit)
     and height <= limit
-    and not standby.candidates(book, name, date).is_empty()
+    and not standby.qualified_shows(book, name, date).is_empty()
 }

@@ -10,7 +10,7 @@ import ./names { Name }
 import ./repertoire { Bill, Lineup, Meters }
 import ./schedule { Evening }
 import ./search
-import ./standby
+import ./standby { has_right_standby, has_safe_standby, with_standbys }
 
 // The search looks at least this many days ahead, however few were asked for, so that it can save a
 // show for a storm. Only the first days of its answer are kept, since the last had no such view.
@@ -29,29 +29,6 @@ pub data Plan {
 
 // The show that's to go on that evening.
 pub spec fn Plan.bill(self, date: Date) -> Bill? { @lineups.get(date)?.first() }
-
-// A printed standby is kept while it can play. Another is chosen just for one that's lost, or for a
-// new show that's waiting for its seas.
-pub spec fn has_right_standby(
-  book: Logbook,
-  expected: History,
-  date: Date,
-  lineup: Lineup,
-) -> Bool {
-  if book.standing_lineup(date) is some(held) {
-    reserve = held.standby else return lineup.standby is none
-    if book.can_play(reserve.show, date) { return lineup.standby == reserve }
-  } else if book.can_play(lineup.show, date) {
-    return lineup.standby is none
-  }
-
-  standby.is_freshest(book, expected, lineup.show, date, lineup.standby)
-}
-
-// No standby is listed without its performers, or in seas that it might not manage.
-spec fn has_safe_standby(book: Logbook, date: Date, lineup: Lineup) -> Bool {
-  if lineup.standby is some(bill) { book.can_play(bill.show, date) } else { true }
-}
 
 // What really happened is never overridden, so a canceled show isn't expected either.
 spec fn keeps_history(book: Logbook, expected: History) -> Bool {
@@ -167,42 +144,6 @@ pub fn plan_with(book: Logbook, date: Date, show: Name, assumed_sea: Meters?) ->
   expected[date] = :played(Program.of(bill))
   lineups = with_standbys(bills, book, expected)
   Plan { dates: Span { first: date, last: date }, lineups, expected }
-}
-
-// Gives each evening's show the standby that it needs, if any. The evenings have to be in order. A
-// standby adds nothing to what's expected, so this can wait until all the shows are settled.
-fn with_standbys(bills: Map<Date, Bill>, book: Logbook, expected: History) -> Map<Date, Lineup> {
-  claim every date: Date { result.get(date)?.first() == bills.get(date) }
-  claim every date, lineup in result {
-    has_right_standby(book, expected, date, lineup) and has_safe_standby(book, date, lineup)
-  }
-
-  var lineups = Map<Date, Lineup>()
-  for date, bill in bills {
-    previous = previous_standby(date, book, lineups)
-    lineups[date] = Lineup.of(bill, standby_for(book, expected, bill, date, previous))
-  }
-
-  lineups
-}
-
-fn standby_for(book: Logbook, expected: History, bill: Bill, date: Date, previous: Name?) -> Bill? {
-  claim has_right_standby(book, expected, date, Lineup.of(bill, result))
-  claim has_safe_standby(book, date, Lineup.of(bill, result))
-
-  if not needs_standby(book, bill, date) { return none }
-  book.ready_standby(date) else standby.choose(book, expected, bill.show, date, previous)
-}
-
-// A first choice goes on having a standby once its seas are entered, if it was printed with one.
-fn needs_standby(book: Logbook, bill: Bill, date: Date) -> Bool {
-  if book.standing_lineup(date) is some(held) { return held.standby is not none }
-  book.obstacle(bill.show, date) is not none
-}
-
-fn previous_standby(date: Date, book: Logbook, lineups: Map<Date, Lineup>) -> Name? {
-  eve = try date.plus_days(-1)
-  lineups.get(eve)?.standby?.show else book.ready_standby(eve)?.show
 }
 
 fn with_printed_played(book: Logbook) -> History {

@@ -4,7 +4,7 @@ import ./exposure
 import ./history { History }
 import ./logbook { Logbook }
 import ./names { Name }
-import ./repertoire { Bill }
+import ./repertoire { Bill, Lineup }
 
 // Another show than the first choice, with no sea limit, that has its performers.
 pub spec fn qualifies(book: Logbook, name: Name, first: Name, date: Date) -> Bool {
@@ -15,7 +15,7 @@ pub spec fn qualifies(book: Logbook, name: Name, first: Name, date: Date) -> Boo
 }
 
 // The shows that could be this one's standby, in the repertoire's order.
-pub fn candidates(book: Logbook, first: Name, date: Date) -> List<Name> {
+pub fn qualified_shows(book: Logbook, first: Name, date: Date) -> List<Name> {
   claim every name: Name { result.has(name) == qualifies(book, name, first, date) }
 
   book.shows
@@ -43,7 +43,7 @@ spec fn is_as_fresh(book: Logbook, expected: History, name: Name, rival: Name, d
 }
 
 // No show that qualifies is fresher, and there's no standby only if none qualifies.
-pub spec fn is_freshest(
+spec fn is_freshest(
   book: Logbook,
   expected: History,
   first: Name,
@@ -58,12 +58,75 @@ pub spec fn is_freshest(
     }
 }
 
+// A printed standby is kept while it can play. Another is chosen just for one that's lost, or for a
+// new show that's waiting for its seas.
+pub spec fn has_right_standby(
+  book: Logbook,
+  expected: History,
+  date: Date,
+  lineup: Lineup,
+) -> Bool {
+  if book.standing_lineup(date) is some(held) {
+    reserve = held.standby else return lineup.standby is none
+    if book.can_play(reserve.show, date) { return lineup.standby == reserve }
+  } else if book.can_play(lineup.show, date) {
+    return lineup.standby is none
+  }
+
+  is_freshest(book, expected, lineup.show, date, lineup.standby)
+}
+
+// No standby is listed without its performers, or in seas that it might not manage.
+pub spec fn has_safe_standby(book: Logbook, date: Date, lineup: Lineup) -> Bool {
+  if lineup.standby is some(bill) { book.can_play(bill.show, date) } else { true }
+}
+
+// Gives each evening's show the standby that it needs, if any. The evenings have to be in order. A
+// standby adds nothing to what's expected, so this can wait until all the shows are settled.
+pub fn with_standbys(
+  bills: Map<Date, Bill>,
+  book: Logbook,
+  expected: History,
+) -> Map<Date, Lineup> {
+  claim every date: Date { result.get(date)?.first() == bills.get(date) }
+  claim every date, lineup in result {
+    has_right_standby(book, expected, date, lineup) and has_safe_standby(book, date, lineup)
+  }
+
+  var lineups = Map<Date, Lineup>()
+  for date, bill in bills {
+    previous = previous_standby(date, book, lineups)
+    lineups[date] = Lineup.of(bill, standby_for(book, expected, bill, date, previous))
+  }
+
+  lineups
+}
+
+fn standby_for(book: Logbook, expected: History, bill: Bill, date: Date, previous: Name?) -> Bill? {
+  claim has_right_standby(book, expected, date, Lineup.of(bill, result))
+  claim has_safe_standby(book, date, Lineup.of(bill, result))
+
+  if not needs_standby(book, bill, date) { return none }
+  book.ready_standby(date) else freshest(book, expected, bill.show, date, previous)
+}
+
+// A first choice goes on having a standby once its seas are entered, if it was printed with one.
+fn needs_standby(book: Logbook, bill: Bill, date: Date) -> Bool {
+  if book.standing_lineup(date) is some(held) { return held.standby is not none }
+  book.obstacle(bill.show, date) is not none
+}
+
+fn previous_standby(date: Date, book: Logbook, lineups: Map<Date, Lineup>) -> Name? {
+  eve = try date.plus_days(-1)
+  lineups.get(eve)?.standby?.show else book.ready_standby(eve)?.show
+}
+
 // `previous` is the standby of the evening before.
-pub fn choose(book: Logbook, expected: History, first: Name, date: Date, previous: Name?) -> Bill? {
+fn freshest(book: Logbook, expected: History, first: Name, date: Date, previous: Name?) -> Bill? {
   claim is_freshest(book, expected, first, date, result)
 
   groups = book.groups.values()
-  shows = candidates(book, first, date)
+  shows = qualified_shows(book, first, date)
   show = try shows.min_by(
     name => (
       exposure.count(groups, expected, :show(name), date),

@@ -11,7 +11,7 @@ import /src/logbook { Logbook, keeps_printed, only_printed_differs }
 import /src/names { Name }
 import /src/planner { Plan, gives_show, is_expected }
 import /src/repertoire { Lineup, Meters }
-import /src/standby { qualifies }
+import /src/standby { has_right_standby, qualifies }
 import ./named_show
 import ./warnings
 
@@ -94,9 +94,7 @@ pub fn print(edit book: Logbook, options: PlanOptions) -> Text {
     }
   }
 
-  prove every date, lineup in plan.lineups {
-    planner.has_right_standby(book, plan.expected, date, lineup)
-  }
+  prove every date, lineup in plan.lineups { has_right_standby(book, plan.expected, date, lineup) }
 
   // These come first, to say why a printed show is being replaced.
   notes = footnotes(book, options.dates)
