@@ -7,14 +7,14 @@ import ./repertoire { Bill, Meters }
 import ./standby
 
 // A chosen show has its performers, and no entered seas beyond its limit.
-pub spec fn is_possible(book: Logbook, date: Date, chosen: Bill?) -> Bool {
-  if chosen is some(bill) { book.may_play(bill.show, date) } else { true }
+pub spec fn has_no_known_obstacle(book: Logbook, date: Date, chosen: Bill?) -> Bool {
+  if chosen is some(bill) { book.can_play_or_awaits_seas(bill.show, date) } else { true }
 }
 
 // The show can play, or else it could in the assumed seas, and another can be its standby.
 spec fn is_eligible(book: Logbook, assumed_sea: Meters?, name: Name, date: Date) -> Bool {
   book.can_play(name, date)
-    or (book.may_play(name, date)
+    or (book.can_play_or_awaits_seas(name, date)
       and assumed_sea is some(height)
       and book.shows.get(name)?.max_sea is some(limit)
       and height <= limit
@@ -60,7 +60,7 @@ pub spec fn is_printed_or_current(
 }
 
 pub spec fn is_allowed(book: Logbook, assumed_sea: Meters?, date: Date, chosen: Bill?) -> Bool {
-  is_possible(book, date, chosen)
+  has_no_known_obstacle(book, date, chosen)
     and is_filled_if_open(book, assumed_sea, date, chosen)
     and follows_printed(book, date, chosen)
     and is_printed_or_current(book, assumed_sea, date, chosen)

@@ -27,7 +27,7 @@ pub spec fn keeps_printed(was: Logbook, now: Logbook) -> Bool {
 spec fn is_kept(book: Logbook, date: Date, held: Lineup, kept: Lineup?) -> Bool {
   if kept == held { return true }
   standby = held.standby else return not book.can_play(held.show, date)
-  if book.may_play(held.show, date) {
+  if book.can_play_or_awaits_seas(held.show, date) {
     return not book.can_play(standby.show, date)
       and kept is some(lineup)
       and lineup.first() == held.first()
@@ -72,6 +72,8 @@ pub fn Logbook.obstacle(self, name: Name, date: Date) -> Obstacle? {
   @conditions.obstacle(show, date)
 }
 
+// Nothing stops the show, so one with a limit has entered seas within it. The `possible` command
+// reports this.
 pub spec fn Logbook.can_play(self, name: Name, date: Date) -> Bool {
   @shows.get(name) is some(show)
     and @conditions.has_performers(show, date)
@@ -79,7 +81,7 @@ pub spec fn Logbook.can_play(self, name: Name, date: Date) -> Bool {
 }
 
 // Nothing stops the show, unless it's seas that aren't entered yet.
-pub spec fn Logbook.may_play(self, name: Name, date: Date) -> Bool {
+pub spec fn Logbook.can_play_or_awaits_seas(self, name: Name, date: Date) -> Bool {
   @shows.get(name) is some(show)
     and @conditions.has_performers(show, date)
     and not @conditions.is_too_rough(show, date)
@@ -95,7 +97,11 @@ pub fn Logbook.first_obstacle(self, held: Lineup, date: Date) -> Obstacle? {
 }
 
 pub spec fn Logbook.first_stands(self, held: Lineup, date: Date) -> Bool {
-  if held.standby is none { @can_play(held.show, date) } else { @may_play(held.show, date) }
+  if held.standby is none {
+    @can_play(held.show, date)
+  } else {
+    @can_play_or_awaits_seas(held.show, date)
+  }
 }
 
 // Returns the evening's printed standby, unless that can't play.

@@ -1,7 +1,8 @@
 // Fills the coming evenings. Each gets one of its candidates, and then a standby if it needs one.
 import time { Date }
 import ./candidates {
-  follows_printed, is_allowed, is_filled_if_open, is_open_to, is_possible, is_printed_or_current,
+  follows_printed, is_allowed, is_filled_if_open, is_open_to, has_no_known_obstacle,
+  is_printed_or_current,
 }
 import ./dates { Span }
 import ./history { History, Program }
@@ -49,7 +50,7 @@ spec fn is_expected_as_entered(book: Logbook, expected: History, date: Date) -> 
 
 pub fn plan(book: Logbook, dates: Span, assumed_sea: Meters? = none) -> Plan {
   claim result.dates == dates and every date, _ in result.lineups { dates.has(date) }
-  claim every date in dates.list() { is_possible(book, date, result.bill(date)) }
+  claim every date in dates.list() { has_no_known_obstacle(book, date, result.bill(date)) }
   claim every date in dates.list() {
     is_filled_if_open(book, assumed_sea, date, result.bill(date))
   }

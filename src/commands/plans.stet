@@ -104,7 +104,8 @@ pub fn print(edit book: Logbook, options: PlanOptions) -> Text {
 
 spec fn is_safe_to_print(book: Logbook, lineup: Lineup, date: Date) -> Bool {
   standby = lineup.standby else return book.can_play(lineup.show, date)
-  book.may_play(lineup.show, date) and qualifies(book, standby.show, lineup.show, date)
+  book.can_play_or_awaits_seas(lineup.show, date)
+    and qualifies(book, standby.show, lineup.show, date)
 }
 
 // The one thing that's held without being listed is a lost standby that nothing could replace.
