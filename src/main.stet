@@ -10,6 +10,7 @@ import ./commands/groups { BoardOptions, RejoinOptions, SplitOptions }
 import ./commands/plans { PlanOptions }
 import ./commands/record { PlayedOptions }
 import ./commands/shows { ShowOptions }
+import ./commands/warnings { with_warnings }
 import ./commands/wording { Refusal }
 import ./dates { Span }
 import ./logbook { Logbook, keeps_printed }
@@ -24,7 +25,7 @@ claim never uses Logbook.print except [plans.print]
 claim never uses Clock.now except [local_date]
 
 // No command saves without looking for warnings.
-claim before storage.encode(_) { plans.with_warnings returned _ }
+claim before storage.encode(_) { with_warnings returned _ }
 
 // Chooses a cruise lounge's nightly shows, so that few passengers sit through a repeat.
 // A DATE is written as 2025-03-01. DATES is one of those, or a range such as
@@ -110,7 +111,7 @@ fn update<E>(
   may_start: Bool = false,
   command: pure fn(edit Logbook) -> Text fails E,
 ) -> Text {
-  storage.update(path, may_start, (edit book) => plans.with_warnings(edit book, command))
+  storage.update(path, may_start, (edit book) => with_warnings(edit book, command))
 }
 
 fn report_error(exit_code: u8, message: Str) -> u8 {

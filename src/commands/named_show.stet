@@ -6,7 +6,7 @@ import /src/names { Name }
 import /src/planner { Plan, gives_show }
 import /src/repertoire { Meters }
 import ./shows
-import ./wording { Refusal, explain }
+import ./wording { Refusal, explain, recorded_as }
 
 pub fn plan(book: Logbook, date: Date, typed: Name, assumed_sea: Meters?) -> Plan {
   spec named = book.show_names().spell(typed)
@@ -16,8 +16,7 @@ pub fn plan(book: Logbook, date: Date, typed: Name, assumed_sea: Meters?) -> Pla
   name = book.show_names().spell(typed)
   if not book.shows.has(name) { fail shows.unknown(name) }
   if book.history.get(date) is some(outcome) {
-    recorded = if outcome is :canceled { "canceled" } else { "played" }
-    fail Refusal { message: "{date} is already recorded as {recorded}" }
+    fail Refusal { message: "{date} is already recorded as {recorded_as(outcome)}" }
   }
 
   if not book.has_audience(date) { fail Refusal { message: "nobody is aboard on {date}" } }

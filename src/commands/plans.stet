@@ -1,19 +1,15 @@
 // The commands that plan evenings and print them.
 import cli
 import time { Date }
-import unicode
-import zone
 import /src/candidates { is_allowed, is_open_to }
 import /src/dates { Span }
-import /src/exposure
-import /src/history { Item, Program }
 import /src/logbook { Logbook, keeps_printed, only_printed_differs }
 import /src/names { Name }
 import /src/planner { Plan, gives_show, is_expected }
 import /src/repertoire { Lineup, Meters }
 import /src/standby { has_right_standby, qualifies }
 import ./named_show
-import ./warnings
+import ./plan_report
 
 pub data PlanOptions {
   dates: Span,
@@ -42,7 +38,7 @@ fn choose(book: Logbook, options: PlanOptions) -> Plan {
 }
 
 pub fn draft(book: Logbook, options: PlanOptions) -> Text {
-  report(book, choose(book, options)) + footnotes(book, options.dates)
+  plan_report.as_table(book, choose(book, options)) + plan_report.footnotes(book, options.dates)
 }
 
 pub fn print(edit book: Logbook, options: PlanOptions) -> Text {
@@ -58,7 +54,7 @@ pub fn print(edit book: Logbook, options: PlanOptions) -> Text {
   // shows and the songs that the report lists for it, and nothing else changes.
   spec drafted = choose(old book, options)
   claim if succeeds {
-    result == report(book, drafted) + footnotes(old book, options.dates)
+    result == plan_report.as_table(book, drafted) + plan_report.footnotes(old book, options.dates)
   }
 
   claim every date: Date {
@@ -97,9 +93,9 @@ pub fn print(edit book: Logbook, options: PlanOptions) -> Text {
   prove every date, lineup in plan.lineups { has_right_standby(book, plan.expected, date, lineup) }
 
   // These come first, to say why a printed show is being replaced.
-  notes = footnotes(book, options.dates)
+  notes = plan_report.footnotes(book, options.dates)
   hold(edit book, plan)
-  report(book, plan) + notes
+  plan_report.as_table(book, plan) + notes
 }
 
 spec fn is_safe_to_print(book: Logbook, lineup: Lineup, date: Date) -> Bool {
@@ -141,126 +137,4 @@ fn hold(edit book: Logbook, plan: Plan) {
 
     if not book.history.has(date) { book.print(date, plan.lineups.get(date)) }
   }
-}
-
-// Runs a command, and adds to its reply each warning about a printed evening that it makes new.
-pub fn with_warnings<E>(
-  edit book: Logbook,
-  command: pure fn(edit Logbook) -> Text fails E,
-) -> Text {
-  known = Set.of(warnings.all(book).map(warning => warning.news()))
-  reply = command(edit book)
-  fresh = warnings.all(book).filter(warning => not known.has(warning.news()))
-  reply + fresh.map(warning => warning.line()).join("")
-}
-
-fn footnotes(book: Logbook, dates: Span) -> Text {
-  var notes = warnings.all(book).map(warning => warning.line())
-  assumed =
-    book.pending_dates().filter(date => date < dates.first and book.standing_bill(date) is not none)
-  if not assumed.is_empty() {
-    listed = assumed.map(date => "{date}").join(", ")
-    notes.push("Printed but not recorded, so counted only as expected: {listed}.\n")
-  }
-
-  if notes.is_empty() { "" } else { "\n{notes.join("")}" }
-}
-
-fn report(book: Logbook, plan: Plan) -> Text {
-  var rows: List<List<Text>> = [["Evening", "Aboard", "Status", "Program", "Seen", "Expected"]]
-  for date in plan.dates.list() {
-    listed = listing(book, plan, date)
-    heading: List<Text> = [
-      "{zone.format("%a", date.start_of_day())} {date}",
-      listed.aboard.with_commas(),
-      status(book, plan, date),
-    ]
-
-    rows += rows_under(heading, listed.lines)
-    if not listed.standby.is_empty() { rows += rows_under(["", "", "standby"], listed.standby) }
-  }
-
-  unicode.format_table(rows, [:left, :right, :left, :left, :right, :right])
-}
-
-fn rows_under(heading: List<Text>, lines: [Line]) -> List<List<Text>> {
-  if lines.is_empty() { return [heading] }
-  List.filled_by(lines.size, at => {
-    lead: List<Text> = if at == 0 { heading } else { List.filled(heading.size, "") }
-    lead + cells(lines[at])
-  })
-}
-
-// What a report says about one evening, before it's laid out.
-data Listing { aboard: Int, lines: List<Line>, standby: List<Line> }
-data Line { item: Item, seen: Int, expected: Int }
-
-fn listing(book: Logbook, plan: Plan, date: Date) -> Listing {
-  spec everyone = book.groups.values()
-  claim result.aboard == exposure.people_aboard(everyone, date)
-  claim if plan.expected.get(date) is some(:played(listed)) {
-    result.lines.map(line => line.item) == listed.items()
-  } else {
-    result.lines.is_empty()
-  }
-
-  claim if plan.lineups.get(date)?.standby is some(listed) {
-    result.standby.map(line => line.item) == Program.of(listed).items()
-  } else {
-    result.standby.is_empty()
-  }
-
-  claim every line in result.lines { has_counts(book, plan, date, line) }
-  claim every line in result.standby { has_counts(book, plan, date, line) }
-
-  items: List<Item> = if plan.expected.get(date) is some(:played(program)) {
-    program.items()
-  } else {
-    []
-  }
-
-  standby_items: List<Item> = if plan.lineups.get(date)?.standby is some(bill) {
-    Program.of(bill).items()
-  } else {
-    []
-  }
-
-  Listing {
-    aboard: exposure.people_aboard(book.groups.values(), date),
-    lines: counted(book, plan, date, items),
-    standby: counted(book, plan, date, standby_items),
-  }
-}
-
-spec fn has_counts(book: Logbook, plan: Plan, date: Date, line: Line) -> Bool {
-  line.seen == exposure.count(book.groups.values(), book.history, line.item, date)
-    and line.expected == exposure.count(book.groups.values(), plan.expected, line.item, date)
-}
-
-fn counted(book: Logbook, plan: Plan, date: Date, items: [Item]) -> List<Line> {
-  groups = book.groups.values()
-  items.map(item => Line {
-    item,
-    seen: exposure.count(groups, book.history, item, date),
-    expected: exposure.count(groups, plan.expected, item, date),
-  })
-}
-
-fn cells(line: Line) -> List<Text> {
-  label = match line.item {
-    :show(name) => "{name}"
-    :song(name) => "  {name}"
-  }
-
-  [label, line.seen.with_commas(), line.expected.with_commas()]
-}
-
-fn status(book: Logbook, plan: Plan, date: Date) -> Text {
-  if book.history.get(date) is some(outcome) {
-    return if outcome is :canceled { "canceled" } else { "played" }
-  }
-
-  if book.standing_bill(date) is not none { return "printed" }
-  if plan.lineups.has(date) { return "draft" }
-  if book.has_audience(date) { "nothing can play" } else { "nobody aboard" }
 }

@@ -7,7 +7,7 @@ import /src/history { Item, Outcome, Program }
 import /src/logbook { Logbook, only_history_differs, only_shows_differ }
 import /src/names { Name, NewName }
 import ./shows
-import ./wording { Refusal }
+import ./wording { Refusal, recorded_as }
 
 pub data PlayedOptions {
   skipped: List<Name>,   // a song that was left out
@@ -228,9 +228,9 @@ fn record(edit book: Logbook, date: Date, outcome: Outcome) -> Text {
 }
 
 fn describe(outcome: Outcome) -> Text {
-  :played(program) = outcome else return "canceled"
+  :played(program) = outcome else return recorded_as(outcome)
   songs = if program.songs.is_empty() { "" } else { " ({program.songs.join(", ")})" }
-  "played {program.shows.join(", ")}{songs}"
+  "{recorded_as(outcome)} {program.shows.join(", ")}{songs}"
 }
 
 // Lists the repertoire, with how many people would recognize each item on this evening.

@@ -19,6 +19,17 @@ pub fn all(book: Logbook) -> List<Warning> {
   book.pending_dates().flat_map(date => for_evening(book, date))
 }
 
+// Runs a command, and adds to its reply each warning about a printed evening that it makes new.
+pub fn with_warnings<E>(
+  edit book: Logbook,
+  command: pure fn(edit Logbook) -> Text fails E,
+) -> Text {
+  known = Set.of(all(book).map(warning => warning.news()))
+  reply = command(edit book)
+  fresh = all(book).filter(warning => not known.has(warning.news()))
+  reply + fresh.map(warning => warning.line()).join("")
+}
+
 spec fn has_its_songs(book: Logbook, bill: Bill) -> Bool {
   book.shows.get(bill.show) is some(show) and every song in bill.songs { show.songs.has(song) }
 }

@@ -1,5 +1,6 @@
 // Wording that the commands share.
 import /src/conditions { Obstacle }
+import /src/history { Outcome }
 import /src/repertoire { Meters }
 
 // Why a command wasn't carried out. The logbook is left as it was.
@@ -9,6 +10,13 @@ pub fn meters(height: Meters) -> Text { "{height.text().without_trailing_zeros()
 
 pub fn seas(entered: Meters?) -> Text {
   if entered is some(height) { meters(height) } else { "unknown" }
+}
+
+pub fn recorded_as(outcome: Outcome) -> Text {
+  match outcome {
+    :played(_) => "played"
+    :canceled => "canceled"
+  }
 }
 
 pub fn explain(obstacle: Obstacle) -> Text {
