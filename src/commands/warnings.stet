@@ -6,14 +6,25 @@ import /src/names { Name }
 import /src/repertoire { Bill }
 import ./wording { explain }
 
-pub data Warning { date: Date, show: Name, is_standby: Bool, trouble: Text }
+pub type Trouble = cannot_play(why: Obstacle, instead: Name?) | lost_songs(List<Name>)
+
+pub data Warning { date: Date, show: Name, is_standby: Bool, trouble: Trouble }
 
 pub fn Warning.line(self) -> Text {
-  "{@show} was printed {if @is_standby { "as the standby " } else { "" }}for {@date}{@trouble}\n"
+  printed = "{@show} was printed {if @is_standby { "as the standby " } else { "" }}for {@date}"
+  match @trouble {
+    :cannot_play(why, none) => "{printed}, but can't play: {explain(why)}.\n"
+    :cannot_play(why, some(standby)) =>
+      "{printed}, but can't play: {explain(why)}. {standby} plays instead.\n"
+    :lost_songs(songs) => "{printed} with songs that it no longer has: {songs.join(", ")}.\n"
+  }
 }
 
-// A warning isn't news just because its standby has become the evening's only show.
-pub fn Warning.news(self) -> (Date, Name, Text) { (@date, @show, @trouble) }
+// Warnings with equal keys tell the director the same thing. A warning isn't new just because its
+// standby has become the evening's only show.
+fn Warning.key(self) -> (Date, Name, Text) {
+  (@date, @show, Warning { ..self, is_standby: false }.line())
+}
 
 pub fn all(book: Logbook) -> List<Warning> {
   book.pending_dates().flat_map(date => for_evening(book, date))
@@ -24,9 +35,9 @@ pub fn with_warnings<E>(
   edit book: Logbook,
   command: pure fn(edit Logbook) -> Text fails E,
 ) -> Text {
-  known = Set.of(all(book).map(warning => warning.news()))
+  known = Set.of(all(book).map(warning => warning.key()))
   reply = command(edit book)
-  fresh = all(book).filter(warning => not known.has(warning.news()))
+  fresh = all(book).filter(warning => not known.has(warning.key()))
   reply + fresh.map(warning => warning.line()).join("")
 }
 
@@ -48,7 +59,7 @@ fn for_evening(book: Logbook, date: Date) -> List<Warning> {
   held = book.printed[date]
   var found = List<Warning>()
   obstacle = book.first_obstacle(held, date)
-  if trouble_with(book, held.first(), obstacle, book.ready_standby(date)) is some(trouble) {
+  if trouble_with(book, held.first(), obstacle, book.ready_standby(date)?.show) is some(trouble) {
     found.push(Warning { date, show: held.show, is_standby: false, trouble })
   }
 
@@ -60,14 +71,11 @@ fn for_evening(book: Logbook, date: Date) -> List<Warning> {
   found
 }
 
-fn trouble_with(book: Logbook, bill: Bill, obstacle: Obstacle?, relief: Bill?) -> Text? {
-  if obstacle is some(why) {
-    instead = if relief is some(standby) { " {standby.show} plays instead." } else { "" }
-    return ", but can't play: {explain(why)}.{instead}"
-  }
+// `instead` is the show that would take over from this one.
+fn trouble_with(book: Logbook, bill: Bill, obstacle: Obstacle?, instead: Name?) -> Trouble? {
+  if obstacle is some(why) { return :cannot_play(why, instead) }
 
   present = Set.of(book.shows[bill.show].songs)
   lost = bill.songs.filter(song => not present.has(song))
-  if lost.is_empty() { return none }
-  " with songs that it no longer has: {lost.join(", ")}."
+  if lost.is_empty() { none } else { :lost_songs(lost) }
 }
