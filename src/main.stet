@@ -9,6 +9,7 @@ import ./commands/daily
 import ./commands/groups { BoardOptions, RejoinOptions, SplitOptions }
 import ./commands/plans { PlanOptions }
 import ./commands/record { PlayedOptions }
+import ./commands/seen
 import ./commands/shows { ShowOptions }
 import ./commands/warnings { with_warnings }
 import ./commands/wording { Refusal }
@@ -100,7 +101,7 @@ fn run(command: Command, path: Path) -> Text {
     }
     :cancel(date) => update(path, (edit book) => record.cancel(edit book, date))
     :forget(date) => update(path, (edit book) => record.forget(edit book, date))
-    :seen(date) => record.list_seen(load(path), date)
+    :seen(date) => seen.list(load(path), date)
     :plan(options) => plans.draft(load(path), options)
     :print(options) => update(path, (edit book) => plans.print(edit book, options))
   }

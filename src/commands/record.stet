@@ -1,9 +1,7 @@
-// The commands that record what really played, and report who has seen it.
+// The commands that record what really played.
 import cli
 import time { Date }
-import unicode
-import /src/exposure
-import /src/history { Item, Outcome, Program }
+import /src/history { Outcome, Program }
 import /src/logbook { Logbook, only_history_differs, only_shows_differ }
 import /src/names { Name, NewName }
 import ./shows
@@ -231,22 +229,4 @@ fn describe(outcome: Outcome) -> Text {
   :played(program) = outcome else return recorded_as(outcome)
   songs = if program.songs.is_empty() { "" } else { " ({program.songs.join(", ")})" }
   "{recorded_as(outcome)} {program.shows.join(", ")}{songs}"
-}
-
-// Lists the repertoire, with how many people would recognize each item on this evening.
-pub fn list_seen(book: Logbook, date: Date) -> Text {
-  var rows: List<List<Text>> = [["Show or song", "Seen", "By"]]
-  for name, show in book.shows {
-    rows.push(seen_row(book, name, :show(name), date))
-    for song in show.songs { rows.push(seen_row(book, "  {song}", :song(song), date)) }
-  }
-
-  aboard = exposure.people_aboard(book.groups.values(), date)
-  "Aboard on {date}: {aboard.with_commas()}\n{unicode.format_table(rows, [:left, :right])}"
-}
-
-fn seen_row(book: Logbook, label: Str, item: Item, date: Date) -> List<Text> {
-  seen = exposure.count(book.groups.values(), book.history, item, date)
-  seen_by = exposure.counted_groups(book.groups, book.history, item, date)
-  [label, seen.with_commas(), seen_by.join(", ")]
 }
