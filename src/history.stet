@@ -1,4 +1,5 @@
 // What really happened in the lounge.
+import json { Json }
 import time { Date }
 import ./names { Name }
 import ./repertoire { Bill }
@@ -11,10 +12,12 @@ pub data Program {
   shows: List<Name>,
   songs: List<Name>,
 
-  // The songs that each show had when it was first recorded here, before any were skipped or added.
-  // Only corrections use them. An older logbook's records have none.
-  billed: Map<Name, List<Name>> = Map(),
+  // Each show's songs before any were skipped or added, as of when it was first recorded here. Only
+  // corrections use them. An older logbook's records have none.
+  starting_songs: Map<Name, List<Name>> = Map(),
 }
+
+pub Program is Json { starting_songs as "billed" }
 
 pub type Outcome = played(Program) | canceled
 pub type History = Map<Date, Outcome>

@@ -191,8 +191,8 @@ pub fn Logbook.show_names(self) -> Speller {
 pub fn Logbook.group_names(self) -> Speller { Speller(@groups.keys()) }
 
 pub fn Logbook.song_names(self) -> Speller {
-  earlier =
-    @played_and_printed().flat_map(program => program.billed.values().join([]) + program.songs)
+  earlier = @played_and_printed()
+    .flat_map(program => program.starting_songs.values().join([]) + program.songs)
   Speller(@shows.values().flat_map(show => show.songs) + earlier)
 }
 

@@ -1,4 +1,7 @@
 // The commands that record what really played.
+//
+// A record starts from each show's starting songs, and then skips or adds some. It saves those
+// starting songs too, so that a correction can start from the same ones.
 import cli
 import time { Date }
 import /src/history { Outcome, Program }
@@ -21,28 +24,28 @@ spec fn changes_only(was: Logbook, now: Logbook, date: Date) -> Bool {
   }
 }
 
-// The songs that this show had when it was first recorded for this evening.
-spec fn first_recorded(book: Logbook, show: Name, date: Date) -> List<Name>? {
+// The starting songs that this evening's record has saved for this show.
+spec fn saved_starting_songs(book: Logbook, show: Name, date: Date) -> List<Name>? {
   some(:played(program)) = book.history.get(date) else return none
-  program.billed.get(show)
+  program.starting_songs.get(show)
 }
 
-// The evening lists this show, but its record is from before its first songs were kept.
+// The evening lists this show, but its record is from before starting songs were saved.
 fn is_older_record(book: Logbook, show: Name, date: Date) -> Bool {
   claim result
-    == (first_recorded(book, show, date) is none
+    == (saved_starting_songs(book, show, date) is none
       and book.history.get(date) is some(:played(listed))
       and listed.has(:show(show)))
 
   book.history.get(date) is some(:played(program))
     and program.shows.has(show)
-    and not program.billed.has(show)
+    and not program.starting_songs.has(show)
 }
 
-// The songs that this show was first recorded with on this evening, or else those that were printed
-// for it, even as the standby, or else its present ones.
-spec fn announced(book: Logbook, show: Name, date: Date) -> [Name] {
-  if first_recorded(book, show, date) is some(songs) { return songs }
+// A show's starting songs are those that the evening's record has saved, or else those that were
+// printed for it, even as the standby, or else its present ones.
+spec fn starting_songs(book: Logbook, show: Name, date: Date) -> [Name] {
+  if saved_starting_songs(book, show, date) is some(songs) { return songs }
   if book.printed.get(date) is some(bill) and bill.show == show { return bill.songs }
   if book.printed.get(date)?.standby is some(bill) and bill.show == show { return bill.songs }
   if book.shows.get(show) is some(present) { present.songs } else { [] }
@@ -52,13 +55,13 @@ spec fn announced(book: Logbook, show: Name, date: Date) -> [Name] {
 // one of them.
 spec fn are_known(book: Logbook, date: Date, show_names: [Name], songs: [Name]) -> Bool {
   (every show in show_names {
-    first_recorded(book, show, date) is not none
+    saved_starting_songs(book, show, date) is not none
       or book.printed.get(date)?.show == show
       or book.printed.get(date)?.standby?.show == show
       or book.shows.has(show)
   })
     and every song in songs {
-      any show in show_names { announced(book, show, date).has(song) }
+      any show in show_names { starting_songs(book, show, date).has(song) }
     }
 }
 
@@ -85,9 +88,9 @@ pub fn played(
   claim if succeeds {
     every show: Name {
       if named.has(show) and not is_older_record(old book, show, date) {
-        first_recorded(book, show, date) == announced(old book, show, date)
+        saved_starting_songs(book, show, date) == starting_songs(old book, show, date)
       } else {
-        first_recorded(book, show, date) is none
+        saved_starting_songs(book, show, date) is none
       }
     }
   }
@@ -99,38 +102,44 @@ pub fn played(
   show_names = book.show_names().spell_all(typed)
   speller = book.song_names()
   songs = songs_sung(book, date, show_names, speller.spell_all(options.skipped), options.added)
-  billed = songs_to_keep(book, date, show_names)
-  program = Program { shows: show_names, songs: speller.spell_all(songs), billed }
+  program = Program {
+    shows: show_names,
+    songs: speller.spell_all(songs),
+    starting_songs: starting_songs_to_save(book, date, show_names),
+  }
+
   record(edit book, date, :played(program))
 }
 
-// An older record's first songs aren't known, and its show's present ones mustn't pass for them.
-fn songs_to_keep(book: Logbook, date: Date, show_names: [Name]) -> Map<Name, List<Name>> {
+// An older record's starting songs aren't known, and its show's present ones mustn't pass for them.
+fn starting_songs_to_save(book: Logbook, date: Date, show_names: [Name]) -> Map<Name, List<Name>> {
   claim if are_known(book, date, show_names, []) { succeeds }
   claim if succeeds {
     every show: Name {
       if show_names.has(show) and not is_older_record(book, show, date) {
-        result.get(show) == announced(book, show, date)
+        result.get(show) == starting_songs(book, show, date)
       } else {
         not result.has(show)
       }
     }
   }
 
-  var kept = Map<Name, List<Name>>()
+  var to_save = Map<Name, List<Name>>()
   for at, show in show_names {
     invariant every other: Name {
       if show_names[..at].has(other) and not is_older_record(book, other, date) {
-        kept.get(other) == announced(book, other, date)
+        to_save.get(other) == starting_songs(book, other, date)
       } else {
-        not kept.has(other)
+        not to_save.has(other)
       }
     }
 
-    if not is_older_record(book, show, date) { kept[show] = billed_songs(book, show, date) }
+    if not is_older_record(book, show, date) {
+      to_save[show] = find_starting_songs(book, show, date)
+    }
   }
 
-  kept
+  to_save
 }
 
 fn songs_sung(
@@ -146,29 +155,31 @@ fn songs_sung(
       result.has(song)
         == (added.has(song)
           or (not skipped.has(song)
-            and any show in show_names { announced(book, show, date).has(song) }))
+            and any show in show_names { starting_songs(book, show, date).has(song) }))
     }
   }
 
-  var billed = List<Name>()
+  var songs = List<Name>()
   for at, show in show_names {
     invariant every song: Name {
-      billed.has(song) == any done in show_names[..at] { announced(book, done, date).has(song) }
+      songs.has(song) == any done in show_names[..at] { starting_songs(book, done, date).has(song) }
     }
 
-    billed += billed_songs(book, show, date)
+    songs += find_starting_songs(book, show, date)
   }
 
-  if skipped.first_where(song => not billed.has(song)) is some(unknown) {
+  if skipped.first_where(song => not songs.has(song)) is some(unknown) {
     fail Refusal { message: "{unknown} isn't among the songs to skip" }
   }
 
-  billed.filter(song => not skipped.has(song)) + added
+  songs.filter(song => not skipped.has(song)) + added
 }
 
-fn billed_songs(book: Logbook, show: Name, date: Date) -> List<Name> {
-  if book.history.get(date) is some(:played(program)) and program.billed.get(show) is some(first) {
-    return first
+// Works out `starting_songs`, which is for claims alone, and refuses a show that's unknown.
+fn find_starting_songs(book: Logbook, show: Name, date: Date) -> List<Name> {
+  if book.history.get(date) is some(:played(program))
+      and program.starting_songs.get(show) is some(saved) {
+    return saved
   }
 
   if book.printed.get(date) is some(lineup) {
@@ -191,7 +202,7 @@ pub proof fn correction_ignores_repertoire(
   added: [Name],
 ) {
   require only_shows_differ(was, now)
-  require every show in show_names { first_recorded(was, show, date) is not none }
+  require every show in show_names { saved_starting_songs(was, show, date) is not none }
   claim are_known(was, date, show_names, skipped) == are_known(now, date, show_names, skipped)
   claim if are_known(was, date, show_names, skipped) {
     every song: Name {
