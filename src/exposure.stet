@@ -5,32 +5,53 @@ import ./history { History, Item }
 import ./names { Name }
 import ./passengers { Group }
 
-pub spec fn was_aboard_for(group: Group, history: History, item: Item, before: Date) -> Bool {
+// Which side of an evening a performance is on. An earlier one makes the item a repeat, and a later
+// one is what its audience is due to see.
+pub type When = earlier | later
+
+pub spec fn is_aboard_for(
+  group: Group,
+  history: History,
+  item: Item,
+  evening: Date,
+  when: When,
+) -> Bool {
   any date, outcome in history {
-    outcome is :played(program) and program.has(item) and group.is_aboard(date) and date < before
+    outcome is :played(program)
+      and program.has(item)
+      and group.is_aboard(date)
+      and if when is :earlier { date < evening } else { evening < date }
   }
 }
 
-pub spec fn will_be_aboard_for(group: Group, history: History, item: Item, after: Date) -> Bool {
-  any date, outcome in history {
-    outcome is :played(program) and program.has(item) and group.is_aboard(date) and after < date
-  }
-}
-
-pub fn recognizes(group: Group, history: History, item: Item, evening: Date) -> Bool {
-  claim result == was_aboard_for(group, history, item, evening)
+fn sees(group: Group, history: History, item: Item, evening: Date, when: When) -> Bool {
+  claim result == is_aboard_for(group, history, item, evening, when)
 
   history.any((date, outcome) => match outcome {
-    :played(program) => date < evening and group.is_aboard(date) and program.has(item)
+    :played(program) => when.includes(date, evening) and group.is_aboard(date) and program.has(item)
     :canceled => false
   })
 }
 
-// Counts the people aboard on this evening to whom the item would be a repeat.
-pub fn count(groups: [Group], history: History, item: Item, evening: Date) -> Int {
+fn When.includes(self, date: Date, evening: Date) -> Bool {
+  match self {
+    :earlier => date < evening
+    :later => date > evening
+  }
+}
+
+// Counts the people aboard on this evening to whom the item would be a repeat, or with `:later`,
+// those who are due to see it on a later one.
+pub fn count(
+  groups: [Group],
+  history: History,
+  item: Item,
+  evening: Date,
+  when: When = :earlier,
+) -> Int {
   claim result
     == groups.sum(
-      group => if group.is_aboard(evening) and was_aboard_for(group, history, item, evening) {
+      group => if group.is_aboard(evening) and is_aboard_for(group, history, item, evening, when) {
         group.people
       } else {
         0
@@ -40,41 +61,14 @@ pub fn count(groups: [Group], history: History, item: Item, evening: Date) -> In
   // However often it has played, nobody counts twice.
   claim 0 <= result <= people_aboard(groups, evening)
 
-  groups.sum(group => if group.is_aboard(evening) and recognizes(group, history, item, evening) {
+  groups.sum(group => if group.is_aboard(evening) and sees(group, history, item, evening, when) {
     group.people
   } else {
     0
   })
 }
 
-fn is_due(group: Group, history: History, item: Item, evening: Date) -> Bool {
-  claim result == will_be_aboard_for(group, history, item, evening)
-
-  history.any((date, outcome) => match outcome {
-    :played(program) => date > evening and group.is_aboard(date) and program.has(item)
-    :canceled => false
-  })
-}
-
-// Counts the people aboard on this evening who are due to see the item on a later one.
-pub fn count_due(groups: [Group], history: History, item: Item, evening: Date) -> Int {
-  claim result
-    == groups.sum(
-      group => if group.is_aboard(evening) and will_be_aboard_for(group, history, item, evening) {
-        group.people
-      } else {
-        0
-      }
-    )
-
-  groups.sum(group => if group.is_aboard(evening) and is_due(group, history, item, evening) {
-    group.people
-  } else {
-    0
-  })
-}
-
-// Names the groups that `count` counts.
+// Names the groups that `count` counts as having a repeat.
 pub fn counted_groups(
   groups: Map<Name, Group>,
   history: History,
@@ -85,11 +79,13 @@ pub fn counted_groups(
     result.has(name)
       == (groups.get(name) is some(group)
         and group.is_aboard(evening)
-        and was_aboard_for(group, history, item, evening))
+        and is_aboard_for(group, history, item, evening, :earlier))
   }
 
   groups
-    .filter((_, group) => group.is_aboard(evening) and recognizes(group, history, item, evening))
+    .filter(
+      (_, group) => group.is_aboard(evening) and sees(group, history, item, evening, :earlier)
+    )
     .keys()
 }
 
@@ -113,5 +109,6 @@ pub proof fn canceled_is_unseen(
     date == canceled or with_cancel.get(date) == without.get(date)
   }
 
-  claim recognizes(group, with_cancel, item, evening) == recognizes(group, without, item, evening)
+  claim sees(group, with_cancel, item, evening, :earlier)
+    == sees(group, without, item, evening, :earlier)
 }

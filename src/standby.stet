@@ -30,7 +30,7 @@ spec fn expected_count(book: Logbook, expected: History, name: Name, date: Date)
 }
 
 spec fn due_count(book: Logbook, expected: History, name: Name, date: Date) -> Int {
-  exposure.count_due(book.groups.values(), expected, :show(name), date)
+  exposure.count(book.groups.values(), expected, :show(name), date, :later)
 }
 
 // It has a lower Expected than its rival, or the same with no more people due to see it.
@@ -130,7 +130,7 @@ fn freshest(book: Logbook, expected: History, first: Name, date: Date, previous:
   show = try shows.min_by(
     name => (
       exposure.count(groups, expected, :show(name), date),
-      exposure.count_due(groups, expected, :show(name), date),
+      exposure.count(groups, expected, :show(name), date, :later),
       previous == name,
     )
   )
