@@ -1,5 +1,8 @@
 // One pick for each evening, and what those picks cost. The search tries very many small changes,
 // so a change scores again only the items that it touches.
+//
+// An evening's options are the programs that it could have, and its pick is a position among them.
+// Items and programs also have ids, which are the same on every evening and are quick to compare.
 import time { Date }
 import ./history { Item, Program }
 import ./passengers { Group }
@@ -36,13 +39,19 @@ fn Tally.exchange(edit self, was: Tally, now: Tally) {
   @closeness += now.closeness - was.closeness
 }
 
-// Items, programs and evenings are numbered, so that they're quick to score.
+// A group, with the slots that it's aboard for.
 data Party { people: Int, is_aboard: List<Bool> }
-data Option { shows: List<Int>, songs: List<Int> }
 
+// A program, as the ids of its items.
+data ItemIds { shows: List<Int>, songs: List<Int> }
+
+type ItemKind = show | song
+type Change = add | remove
+
+// An evening, ready to be scored.
 data Slot {
   day: Int,
-  options: List<Int>,
+  program_ids: List<Int>,  // For each of its options.
 
   // For each earlier slot, the cost of an item that played then, to those who are aboard for both.
   overlaps: List<Tally>,
@@ -61,7 +70,7 @@ pub type Schedule {
   pub readonly picks: List<Int>,
   pub readonly cost: Cost,
   start: Int,
-  options: List<Option>,
+  programs: List<ItemIds>,  // By id.
   slots: List<Slot>,
   scores: List<Score>,
   showings: List<List<Showing>>,  // For each item, in order of slot.
@@ -75,18 +84,18 @@ pub fn Schedule.new(groups: [Group], evenings: [Evening], start: Int) -> Schedul
     is_aboard: evenings.map(evening => group.is_aboard(evening.date)),
   })
 
-  var items = Map<Item, Int>(), options = Map<Option, Int>(), slots = List<Slot>()
+  var items = Map<Item, Int>(), programs = Map<ItemIds, Int>(), slots = List<Slot>()
   for at, evening in evenings {
-    offered = evening.options.map(program => Option {
-      shows: Set.of(program.shows).map(name => number(edit items, :show(name))),
-      songs: Set.of(program.songs).map(name => number(edit items, :song(name))),
+    options = evening.options.map(program => ItemIds {
+      shows: Set.of(program.shows).map(name => id_of(edit items, :show(name))),
+      songs: Set.of(program.songs).map(name => id_of(edit items, :song(name))),
     })
 
     day = evening.date.day_number()
     audience = parties.filter(party => party.is_aboard[at])
     slots.push(Slot {
       day,
-      options: offered.map(option => number(edit options, option)),
+      program_ids: options.map(program => id_of(edit programs, program)),
       overlaps: List.filled_by(
         if at < start { 0 } else { at },
         earlier => overlap(audience, earlier, day - slots[earlier].day),
@@ -99,13 +108,13 @@ pub fn Schedule.new(groups: [Group], evenings: [Evening], start: Int) -> Schedul
     picks: List.filled(evenings.size, 0),
     cost: Cost {},
     start,
-    options: options.keys(),
+    programs: programs.keys(),
     slots,
     scores: List.filled(evenings.size, Score {}),
     showings: List.filled(items.size, List<Showing>()),
   }
 
-  for at in 0..evenings.size { schedule.mark(at, is_playing: true) }
+  for at in 0..evenings.size { schedule.mark(at, :add) }
   schedule
 }
 
@@ -122,52 +131,53 @@ fn Party.is_ashore(self, at: Int) -> Bool {
   not @is_aboard[at] and @is_aboard[..at].has(true) and @is_aboard[at..].has(true)
 }
 
-fn number<K: Key + Copy>(edit numbers: Map<K, Int>, take key: K) -> Int {
-  numbers.get_or_insert(key, numbers.size)
+fn id_of<K: Key + Copy>(edit ids: Map<K, Int>, take key: K) -> Int {
+  ids.get_or_insert(key, ids.size)
 }
 
-// An evening's options, as numbers that are equal wherever their programs are.
-pub fn Schedule.offered(self, at: Int) -> [Int] { @slots[at].options }
+// The id of each of this evening's options.
+pub fn Schedule.program_ids(self, at: Int) -> [Int] { @slots[at].program_ids }
 
-pub fn Schedule.picked(self, at: Int) -> Int { @slots[at].options[@picks[at]] }
+// The id of the option that this evening has now.
+pub fn Schedule.program_id(self, at: Int) -> Int { @slots[at].program_ids[@picks[at]] }
 
 pub fn Schedule.set(edit self, at: Int, pick: Int) {
   if pick == @picks[at] { return }
-  @mark(at, is_playing: false)
+  @mark(at, :remove)
   @picks[at] = pick
-  @mark(at, is_playing: true)
+  @mark(at, :add)
 }
 
 // Adds or removes the showings of this slot's pick.
-fn Schedule.mark(edit self, at: Int, is_playing: Bool) {
-  option = @picked(at)
-  for index in 0..@options[option].shows.size {
-    @mark_item(@options[option].shows[index], false, at, is_playing)
+fn Schedule.mark(edit self, at: Int, change: Change) {
+  id = @program_id(at)
+  for index in 0..@programs[id].shows.size {
+    @mark_item(@programs[id].shows[index], :show, at, change)
   }
 
-  for index in 0..@options[option].songs.size {
-    @mark_item(@options[option].songs[index], true, at, is_playing)
+  for index in 0..@programs[id].songs.size {
+    @mark_item(@programs[id].songs[index], :song, at, change)
   }
 
   @charge(at)
 }
 
-fn Schedule.mark_item(edit self, item: Int, is_song: Bool, at: Int, is_playing: Bool) {
+fn Schedule.mark_item(edit self, item: Int, kind: ItemKind, at: Int, change: Change) {
   // Most showings are in the past, so a search from the end beats a binary one.
   position =
     @showings[item].find_last_where(showing => showing.slot < at).map(last => last + 1) else 0
-  if is_playing {
+  if change is :add {
     @showings[item].insert(position, Showing { slot: at, tally: Tally {} })
   } else {
     removed = @showings[item].remove(position)
-    @scores[at].part(is_song).exchange(removed.tally, Tally {})
+    @scores[at].part(kind).exchange(removed.tally, Tally {})
   }
 
   for index in position..@showings[item].size {
     was = @showings[item][index]
     now = @recall(was.slot, @showings[item][..index])
     @showings[item][index].tally = now
-    @scores[was.slot].part(is_song).exchange(was.tally, now)
+    @scores[was.slot].part(kind).exchange(was.tally, now)
     if was.slot == at { continue }
     @charge(was.slot)
 
@@ -176,8 +186,11 @@ fn Schedule.mark_item(edit self, item: Int, is_song: Bool, at: Int, is_playing: 
   }
 }
 
-fn Score.part(self, is_song: Bool) -> edit Tally {
-  if is_song { @songs } else { @shows }
+fn Score.part(self, kind: ItemKind) -> edit Tally {
+  match kind {
+    :show => @shows
+    :song => @songs
+  }
 }
 
 // A point for each passenger in this slot who was aboard for one of these earlier showings.
@@ -199,12 +212,12 @@ fn Schedule.recall(self, at: Int, earlier: [Showing]) -> Tally {
 
 // Brings the cost up to date with this slot's score.
 fn Schedule.charge(edit self, at: Int) {
-  option = @options[@picked(at)]
+  program = @programs[@program_id(at)]
   edit score = @scores[at]
-  shows = share(score.shows, option.shows.size)
+  shows = share(score.shows, program.shows.size)
 
   // A show without songs stands in for them, or it would be the cheapest one to repeat.
-  songs = if option.songs.is_empty() { shows } else { share(score.songs, option.songs.size) }
+  songs = if program.songs.is_empty() { shows } else { share(score.songs, program.songs.size) }
   due = Tally {
     repeats: shows.repeats + songs.repeats,
     closeness: shows.closeness + songs.closeness,

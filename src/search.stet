@@ -58,14 +58,14 @@ fn descend(edit trial: Schedule, open: [Int]) {
 // Gives this evening its best option, by itself or in a trade with another evening.
 fn improve(edit trial: Schedule, open: [Int], at: Int) {
   start = trial.picks[at]
-  given_up = trial.picked(at)
+  given_up = trial.program_id(at)
   var lowest = trial.cost, best_pick = start, best_trade: (Int, Int)? = none
-  for pick in 0..trial.offered(at).size {
+  for pick in 0..trial.program_ids(at).size {
     if pick == start { continue }
     trial.set(at, pick)
     for other in open {
-      if other == at or trial.picked(other) != trial.picked(at) { continue }
-      traded = trial.offered(other).find(given_up) else continue
+      if other == at or trial.program_id(other) != trial.program_id(at) { continue }
+      traded = trial.program_ids(other).find(given_up) else continue
       had = trial.picks[other]
       trial.set(other, traded)
       if trial.cost < lowest {
