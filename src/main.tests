@@ -2,24 +2,15 @@
 import server/scenarios {
   CommandResult, check_all_or_nothing, check_concurrent, read_file, run_command, write_file,
 }
-import ./model { Act, Model, Step }
+import ./tests/helpers/calendar { march }
+import ./tests/helpers/model { Act, Model, Step }
+import ./tests/helpers/replies { expected_counts, lineups, read_plan, seen_counts }
+import ./tests/helpers/terminal { expect_refusal, lounge, play }
 
 fn with_lounge(scene: fn()) { scenarios.run(main, autostart: false, scene) }
 
-// Runs a command that has to succeed, and returns what it printed.
-fn lounge(arguments: Str) -> ignorable Text {
-  ran = run_command(arguments)
-  expect (ran.exit_code, ran.stderr) == (0, "")
-  ran.stdout.trim_suffix("\n")
-}
-
-fn expect_refusal(arguments: Str, message: Str) {
-  saved = read_file("lounge.json")
-  expect run_command(arguments) == CommandResult { exit_code: 1, stderr: "lounge: {message}\n" }
-  expect read_file("lounge.json") == saved
-}
-
 // Two groups that overlap from the 3rd to the 7th, and three shows, two of which share a song.
+// `seen` lists Broadway, Memory, Cabaret, Piano, Memory, Imagine and Magic, in that order.
 fn set_sail() {
   lounge("show Broadway -s Memory -s Cabaret -p Ana -p Bo --max-sea 2.5")
   lounge("show Piano -s Memory -s Imagine -p Ana")
@@ -28,11 +19,6 @@ fn set_sail() {
   lounge("board Nassau --people 300 --on 2025-03-03 --until 2025-03-10")
   lounge("available 2025-03-01..2025-03-10 Ana Bo Cy")
   lounge("sea 2025-03-01..2025-03-10 1")
-}
-
-// Returns the "Seen" column: Broadway, Memory, Cabaret, Piano, Memory, Imagine and Magic.
-fn seen_counts(date: Str) -> Text {
-  lounge("seen {date}").lines()[2..].map(line => line.words().list()[1]).join(" ")
 }
 
 test "shows are added, replaced and retired" with scenarios {
@@ -388,11 +374,6 @@ test "a correction starts from the songs that the show had when it was first rec
   })
 }
 
-// Records March 1st, and returns what that says was played.
-fn play(arguments: Str) -> ignorable Text {
-  lounge("played 2025-03-01 {arguments}").lines()[0].trim_prefix("2025-03-01: played ")
-}
-
 test "a correction drops earlier skips and adds, and knows a song that was only ever skipped"
     with scenarios {
   with_lounge(() => {
@@ -499,11 +480,8 @@ fn saves_piano(evening: Int, storm: Int) -> Bool {
   lounge("board Early --people 1 --on {march(1)} --until {march(2)}")
   lounge("board Miami --people 9 --on {march(evening)} --until {march(evening + 1)}")
   lounge("rejoin Miami --on {march(storm)} --until {march(storm + 1)}")
-  plan = lounge("plan {march(1)}..{march(evening)}")
-  plan.lines().any(line => line.contains(march(evening)) and line.contains("Broadway"))
+  read_plan(lounge("plan {march(1)}..{march(evening)}"))[evening - 1].rows[0].item == "Broadway"
 }
-
-fn march(day: Int) -> Text { "2025-03-{day.zero_pad(2)}" }
 
 test "a plan's first evening is chosen with two weeks in view" with scenarios {
   with_lounge(() => { expect saves_piano(1, storm: 14) })
@@ -569,12 +547,6 @@ test "an evening with unknown seas saves a show for a later one, wherever the pl
     plan = lounge("plan {each("2025-03-01", "2025-03-02")}..2025-03-02")
     expect plan.contains("2025-03-02   1,200  draft   Revue")
   })
-}
-
-// Returns a report's "Expected" column.
-fn expected_counts(arguments: Str) -> List<Text> {
-  rows = lounge(arguments).cut_text("\n\n").0.lines()[1..]
-  rows.map(row => "{row.cut_last(' ').1 else panic("a row has columns")}")
 }
 
 test "a forecast for part of the week causes no repeats" with scenarios {
@@ -881,15 +853,6 @@ test "assumed seas allow a show with a limit, but only with a standby" with scen
     lounge("sea 2025-03-03 1")
     expect lounge("plan 2025-03-03 --assume-sea 9").ends_with("draft   Aerial      0         0")
   })
-}
-
-// Returns each show that a report lists, after its status.
-fn lineups(arguments: Str) -> Text {
-  rows = lounge(arguments).cut_text("\n\n").0.lines()[1..].map(line => line.words().list())
-  rows
-    .filter(cells => cells.size > 3)
-    .map(cells => cells[cells.size - 4..cells.size - 2].join(" "))
-    .join(", ")
 }
 
 // Everyone has seen the three shows that have no limit. Each evening from the 2nd to the 4th has

@@ -4,10 +4,7 @@ import ./exposure
 import ./names { Name }
 import ./passengers { Group, Stay }
 import ./repertoire { Show }
-
-fn day(number: Int) -> Date { Date.from_day_number(number) }
-
-fn days(first: Int, last: Int) -> Span { Span { first: day(first), last: day(last) } }
+import ./tests/helpers/calendar { day, days }
 
 fn bill(book: Logbook, show: Name) -> Bill { Bill { show, songs: book.shows[show].songs } }
 

@@ -3,8 +3,7 @@ import ./exposure
 import ./history { History }
 import ./names { Name }
 import ./passengers { Stay }
-
-fn day(number: Int) -> Date { Date.from_day_number(number) }
+import ./tests/helpers/calendar { day }
 
 // Scores every evening from `start` on afresh, by the counts that a report would give.
 fn plain_cost(groups: [Group], programs: [Program], start: Int) -> Cost {

@@ -1,9 +1,7 @@
-import time { Date }
 import ./history { Program }
 import ./names { Name }
 import ./passengers { People, Stay }
-
-fn day(number: Int) -> Date { Date.from_day_number(number) }
+import ./tests/helpers/calendar { day }
 
 fn group(people: People, boards: Int, leaves: Int) -> Group {
   Group { people, stays: [Stay { boards: day(boards), leaves: day(leaves) }] }

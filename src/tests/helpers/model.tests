@@ -1,7 +1,9 @@
 // A slow model of one week at sea, written from the spec. It follows each passenger by themselves,
 // and shares no code with the program, whose commands it types and whose output it reads.
-import time { Date }
-import server/scenarios { read_file, run_command }
+import server/scenarios { read_file }
+import ./calendar { march }
+import ./replies { read_plan, read_warnings }
+import ./terminal { expect_refusal, lounge }
 
 type Day = Int where 1 <= it <= 7
 type Few = Int where 1 <= it <= 4
@@ -98,11 +100,11 @@ pub fn Model.new(has_forecast: Bool) -> Model {
   }
 
   if has_forecast {
-    lounge("sea {date(1)}..{date(5)} 1")
+    lounge("sea {march(1)}..{march(5)} 1")
     for day in 1..=5 { model.seas[day] = 1 }
   }
 
-  lounge("available {date(1)}..{date(6)} Ana Bo")
+  lounge("available {march(1)}..{march(6)} Ana Bo")
   for day in 1..=6 { model.available.extend([(day, "Ana"), (day, "Bo")]) }
   model.apply(:board(1, 4, 3))
   model
@@ -115,24 +117,7 @@ pub fn Model.print_past_forecast(edit self) {
   expect @standbys.has(2)
 }
 
-fn date(day: Int) -> Text {
-  "{Date.parse("2025-02-28")?.plus_days(day) else panic("a voyage ends within the calendar")}"
-}
-
-fn dates(days: [Int]) -> Text { "{date(days[0])}..{date(days[days.size - 1])}" }
-
-// Runs a command that has to succeed, and returns what it printed.
-fn lounge(command: Str) -> ignorable Text {
-  ran = run_command(command)
-  expect (ran.exit_code, ran.stderr) == (0, "")
-  ran.stdout
-}
-
-fn expect_refusal(command: Str) {
-  saved = read_file("lounge.json")
-  expect run_command(command).exit_code == 1
-  expect read_file("lounge.json") == saved
-}
+fn dates(days: [Int]) -> Text { "{march(days[0])}..{march(days[days.size - 1])}" }
 
 pub fn Model.apply(edit self, step: Step) {
   known = @warnings()
@@ -163,16 +148,16 @@ pub fn Model.apply(edit self, step: Step) {
     :played(day, act, second, skip, add) =>
       @play(day, if second is some(other) { [act, other] } else { [act] }, skip, add)
     :cancel(day) => {
-      @enter("cancel {date(day)}")
+      @enter("cancel {march(day)}")
       @performed[day] = []
       @unlist(day, except: [])
     }
     :forget(day) => if @performed.has(day) {
-      @enter("forget {date(day)}")
+      @enter("forget {march(day)}")
       @performed.swap_remove(day)
       @unlist(day, except: [])
     } else {
-      expect_refusal("forget {date(day)}")
+      expect_refusal("forget {march(day)}")
     }
     :print(days, assumed_sea) => return @print(days.list(), assumed_sea)
     :print_named(day, act, assumed_sea) => return @print_named(day, act, assumed_sea)
@@ -188,10 +173,10 @@ fn Model.warnings(self) -> List<Text> {
   var lines = List<Text?>()
   for day in @printed.keys().filter(day => not @performed.has(day)).sorted() {
     instead = if @takes_over(day) { " {@standbys[day].act.name} plays instead." } else { "" }
-    lines.push(@warning(@printed[day], "for {date(day)}", @first_hindrance(day), instead))
+    lines.push(@warning(@printed[day], "for {march(day)}", @first_hindrance(day), instead))
     if @standbys.get(day) is some(standby) {
       lines.push(
-        @warning(standby, "as the standby for {date(day)}", @hindrance(standby.act, day), "")
+        @warning(standby, "as the standby for {march(day)}", @hindrance(standby.act, day), "")
       )
     }
   }
@@ -228,7 +213,7 @@ fn Model.new_group(edit self) -> Text {
 
 fn Model.board(edit self, on: Int, until: Int, people: Few) {
   var passenger = Passenger { group: @new_group() }
-  @enter("board {passenger.group} --people {people} --on {date(on)} --until {date(until)}")
+  @enter("board {passenger.group} --people {people} --on {march(on)} --until {march(until)}")
   passenger.stay(on, until)
   @passengers.grow_by(people, passenger)
 }
@@ -246,7 +231,7 @@ fn Model.split(edit self, group: Str, people: Few) {
 }
 
 fn Model.leave(edit self, member: Passenger, day: Int) {
-  command = "leave {member.group.upper_ascii()} {date(day)}"
+  command = "leave {member.group.upper_ascii()} {march(day)}"
   if @passengers.is_empty() or day <= member.last_boards { return expect_refusal(command) }
   @enter(command)
   for edit passenger in @passengers {
@@ -255,7 +240,7 @@ fn Model.leave(edit self, member: Passenger, day: Int) {
 }
 
 fn Model.rejoin(edit self, member: Passenger, on: Int, until: Int) {
-  command = "rejoin {member.group.upper_ascii()} --on {date(on)} --until {date(until)}"
+  command = "rejoin {member.group.upper_ascii()} --on {march(on)} --until {march(until)}"
   if @passengers.is_empty() or on < member.last_leaves { return expect_refusal(command) }
   @enter(command)
   for edit passenger in @passengers {
@@ -322,7 +307,7 @@ fn Model.show(edit self, act: Act, songs: Part, performers: Part, limit: Part) {
 }
 
 fn Model.play(edit self, day: Int, acts: [Act], skip: Song?, add: Song?) {
-  var command = "played {date(day)} {acts.map(act => act.name.upper_ascii()).join(" ")}"
+  var command = "played {march(day)} {acts.map(act => act.name.upper_ascii()).join(" ")}"
   if skip is some(song) { command.add(" --skip {song.name.upper_ascii()}") }
   if add is some(song) { command.add(" --add {song.name}") }
 
@@ -367,7 +352,7 @@ fn options(assumed_sea: Few?, named: Act?) -> Text {
 fn Model.print_named(edit self, day: Int, act: Act, assumed_sea: Few?) {
   if not @can_name(act, day, assumed_sea) {
     for verb in ["plan", "print"] {
-      expect_refusal("{verb} {date(day)}{options(assumed_sea, act)}")
+      expect_refusal("{verb} {march(day)}{options(assumed_sea, act)}")
     }
 
     return
@@ -414,8 +399,8 @@ pub fn Model.check_plans(self) {
 }
 
 fn Model.check_seen(self, day: Int) {
-  report = lounge("seen {date(day)}")
-  expect report.lines()[0] == "Aboard on {date(day)}: {@aboard(day)}"
+  report = lounge("seen {march(day)}")
+  expect report.lines()[0] == "Aboard on {march(day)}: {@aboard(day)}"
   rows = report.lines()[2..].map(line => line.words().map(word => "{word.trim_suffix(",")}"))
   expect rows.map(cells => cells[0]) == @repertoire.keys().flat_map(act => @items(act))
   for cells in rows {
@@ -432,15 +417,15 @@ fn Model.check_plan(self, days: [Int], assumed_sea: Few?, named: Act? = none) ->
   expect read_warnings(report) == @warnings()
 
   unrecorded = @printed.keys().filter(day => day < days[0] and @standing(day) is not none).sorted()
-  reminder = report.cut_text("counted only as expected: ").1 else ".\n"
-  expect reminder == "{unrecorded.map(day => date(day)).join(", ")}.\n"
+  reminder = report.cut_text("counted only as expected: ").1 else "."
+  expect reminder == "{unrecorded.map(day => march(day)).join(", ")}."
   @check_report(days, assumed_sea, report)
 }
 
 // Checks the report of a plan or a print, and returns the shows that it chose.
 fn Model.check_report(self, days: [Int], assumed_sea: Few?, report: Str) -> Map<Int, Choice> {
-  evenings = read_report(report)
-  expect evenings.map(evening => evening.date) == days.map(day => date(day))
+  evenings = read_plan(report)
+  expect evenings.map(evening => evening.date) == days.map(day => march(day))
 
   var as_planned = copy self, chosen = Map<Int, Choice>()
   for day, _ in @printed {
@@ -593,42 +578,4 @@ fn Model.check_choice(self, day: Int, assumed_sea: Few?, listed: [Text]) -> Bill
   chosen = Act.from_name(listed[0]) else panic("an evening starts with its show")
   expect @can_choose(chosen, day, assumed_sea) and listed == @items(chosen)
   Billing { act: chosen, items: listed }
-}
-
-data Row { item: Text, seen: Text, expected: Text }
-
-data Evening {
-  date: Text,
-  aboard: Text,
-  status: Text,
-  rows: List<Row> = [],
-  standby_rows: List<Row> = [],
-}
-
-fn read_report(report: Str) -> List<Evening> {
-  column = report.find_bytes("Program") else panic("a report has a heading")
-  var evenings = List<Evening>(), is_standby = false
-  for line in report.cut_text("\n\n").0.lines()[1..] {
-    heading = line.first_bytes(column).words().list()
-    if not heading.is_empty() { is_standby = heading == ["standby"] }
-    if not heading.is_empty() and not is_standby {
-      evenings.push(Evening {
-        date: heading[1],
-        aboard: heading[2],
-        status: heading[3..].join(" "),
-      })
-    }
-
-    if line.size <= column { continue }
-    cells = line[column..].words().list()
-    edit evening = evenings[evenings.size - 1]
-    edit rows = if is_standby { evening.standby_rows } else { evening.rows }
-    rows.push(Row { item: cells[0], seen: cells[1], expected: cells[2] })
-  }
-
-  evenings
-}
-
-fn read_warnings(reply: Str) -> List<Text> {
-  reply.lines().filter(line => line.contains(" was printed ")).map(line => "{line}")
 }
