@@ -3,297 +3,15 @@ import server/scenarios {
   CommandResult, check_all_or_nothing, check_concurrent, read_file, run_command, write_file,
 }
 import ./tests/helpers/calendar { march }
+import ./tests/helpers/fixtures {
+  lost_duet, print_revue, print_with_standby, see_every_standby, set_sail,
+}
 import ./tests/helpers/model { Act, Model, Step }
 import ./tests/helpers/replies { expected_counts, lineups, read_plan, seen_counts }
 import ./tests/helpers/terminal { expect_refusal, lounge, play }
 
-fn with_lounge(scene: fn()) { scenarios.run(main, autostart: false, scene) }
-
-// Two groups that overlap from the 3rd to the 7th, and three shows, two of which share a song.
-// `seen` lists Broadway, Memory, Cabaret, Piano, Memory, Imagine and Magic, in that order.
-fn set_sail() {
-  lounge("show Broadway -s Memory -s Cabaret -p Ana -p Bo --max-sea 2.5")
-  lounge("show Piano -s Memory -s Imagine -p Ana")
-  lounge("show Magic -p Cy --max-sea 4")
-  lounge("board Miami --people 1200 --on 2025-03-01 --until 2025-03-08")
-  lounge("board Nassau --people 300 --on 2025-03-03 --until 2025-03-10")
-  lounge("available 2025-03-01..2025-03-10 Ana Bo Cy")
-  lounge("sea 2025-03-01..2025-03-10 1")
-}
-
-test "shows are added, replaced and retired" with scenarios {
-  with_lounge(() => {
-    lounge("show Broadway -s Memory -s Cabaret -p Ana -p Bo --max-sea 2.5")
-    lounge("show Piano -s memory -s MEMORY -p ana")
-    expect lounge("shows") == """
-      Broadway (seas up to 2.5 m)
-        Performers: Ana, Bo
-        Songs: Memory, Cabaret
-      Piano (any sea)
-        Performers: Ana
-        Songs: Memory
-      """
-
-    expect_refusal("show piano", "there's already a show called Piano. To change it, add --replace")
-    lounge("show piano --replace --no-songs --no-performers")
-    lounge("retire broadway")
-    expect_refusal("retire Broadway", "there's no show called Broadway")
-    expect lounge("shows") == "Piano (any sea)"
-    lounge("retire Piano")
-    expect lounge("shows") == "There are no shows."
-  })
-}
-
-test "changing a show's songs keeps its performers and its limit" with scenarios {
-  with_lounge(() => {
-    lounge("show Aerial -s Fly -s Soar -p Ana --max-sea 2")
-    lounge("show Quiz")
-    lounge("board Miami --people 1000 --on 2025-03-01 --until 2025-03-04")
-    lounge("played 2025-03-01 Quiz")
-    lounge("sea 2025-03-02 5")
-    lounge("available 2025-03-02 Ana")
-    lounge("sea 2025-03-03 1")
-    lounge("unavailable 2025-03-03 Ana")
-    expect lounge("show Aerial --replace -s Fly -s Rise") == """
-      Aerial (seas up to 2 m)
-        Performers: Ana
-        Songs: Fly, Rise
-      """
-
-    expect lounge("print 2025-03-02..2025-03-03") == """
-      Evening         Aboard  Status   Program   Seen  Expected
-      Sun 2025-03-02   1,000  printed  Quiz     1,000     1,000
-      Mon 2025-03-03   1,000  printed  Quiz     1,000     1,000
-      """
-  })
-}
-
-test "--replace changes just the parts that are given or cleared" with scenarios {
-  (songs, songs_line) =
-    each(("", "\n  Songs: X, Y"), (" -s Z", "\n  Songs: Z"), (" --no-songs", ""))
-  (performers, performers_line) = each(
-    ("", "\n  Performers: Ana, Bo"),
-    (" -p Cy", "\n  Performers: Cy"),
-    (" --no-performers", ""),
-  )
-
-  (limit, seas) =
-    each(("", "seas up to 2 m"), (" --max-sea 0", "seas up to 0 m"), (" --any-sea", "any sea"))
-  with_lounge(() => {
-    lounge("show Aerial -s X -s Y -p Ana -p Bo --max-sea 2")
-    listed = "Aerial ({seas}){performers_line}{songs_line}"
-    expect lounge("show Aerial --replace{songs}{performers}{limit}") == listed
-    expect lounge("shows") == listed
-  })
-}
-
-test "clearing does nothing for a new show" with scenarios {
-  with_lounge(() => {
-    lounge("show Quiz")
-    expect lounge("show Jazz -s X --no-performers --any-sea") == "Jazz (any sea)\n  Songs: X"
-    expect lounge("show Mime --no-songs --max-sea 2") == "Mime (seas up to 2 m)"
-    expect_refusal(
-      "show Mime --any-sea",
-      "there's already a show called Mime. To change it, add --replace",
-    )
-  })
-}
-
-test "giving and clearing the same part is a wrong command line" with scenarios {
-  (parts, message) = each(
-    ("--no-songs -s X", "--no-songs can't go with --song"),
-    ("-p Ana --no-performers", "--no-performers can't go with --performer"),
-    ("--any-sea --max-sea 3", "--any-sea can't go with --max-sea"),
-  )
-
-  with_lounge(() => {
-    lounge("show Aerial -s Fly -p Ana --max-sea 2")
-    saved = read_file("lounge.json")
-    expect run_command("show {each("Aerial --replace", "Quiz")} {parts}")
-      == CommandResult { exit_code: 2, stderr: "lounge: {message} (see --help)\n" }
-    expect read_file("lounge.json") == saved
-  })
-}
-
-test "--replace refuses a show that's misspelled or retired" with scenarios {
-  with_lounge(() => {
-    set_sail()
-    expect_refusal(
-      "show Braodway --replace -p Ana --max-sea 1.5",
-      "there's no show called Braodway",
-    )
-    lounge("played 2025-03-01 Magic")
-    lounge("retire Magic")
-    expect_refusal("show magic --replace", "there's no show called Magic")
-  })
-}
-
-test "a song or a performer keeps its spelling while it's in no show" with scenarios {
-  with_lounge(() => {
-    set_sail()
-    lounge("played 2025-03-02 Broadway")
-    lounge("retire Broadway")
-    lounge("show Revue -s CABARET -p BO")
-    expect lounge("seen 2025-03-03").ends_with("Cabaret     1,200  Miami")
-    expect lounge("possible 2025-03-03").ends_with("Revue  can play")
-  })
-}
-
-test "a pasted name is the one that it looks like" with scenarios {
-  with_lounge(() => {
-    lounge("show Piano -s 'My Way'")
-    lounge("show Revue -s 'My\u{a0}Way'")
-    lounge("board Miami --people 9 --on 2025-03-01 --until 2025-03-08")
-    lounge("played 2025-03-01 Piano")
-    expect lounge("seen 2025-03-02").ends_with("My Way         9  Miami")
-    expect_refusal(
-      "board Miami\u{200b} --people 9 --on 2025-03-01 --until 2025-03-08",
-      "there's already a group called Miami",
-    )
-  })
-}
-
-test "a song is the same one with a straight or a curly apostrophe" with scenarios {
-  with_lounge(() => {
-    expect lounge(`show "Rock Night" -s "Don't Stop" -s "Don’t Stop" -s "Dont Stop"`) == """
-      Started a new logbook.
-      Rock Night (any sea)
-        Songs: Don't Stop, Dont Stop
-      """
-
-    lounge(`show Piano -s "Don’t Stop"`)
-    lounge("board Miami --people 1200 --on 2025-03-01 --until 2025-03-08")
-    lounge(`played 2025-03-01 "Rock Night"`)
-    expect lounge("seen 2025-03-02").ends_with("Piano             0\n  Don't Stop  1,200  Miami")
-  })
-}
-
-test "names that were saved apart by their quotes stay apart, even in one entry" with scenarios {
-  with_lounge(() => {
-    write_file(
-      "lounge.json",
-      `{"shows":{"Rock":{"songs":["Don't","Don’t"],"performers":["O'Neil","O’Neil"]}}}`,
-    )
-
-    expect play("Rock") == "Rock (Don't, Don’t)"
-    expect play(`Rock --skip "Don’t"`) == "Rock (Don't)"
-    expect lounge(`unavailable 2025-03-02 "o'neil" "o’neil"`)
-      == "Unavailable on 2025-03-02: O'Neil, O’Neil"
-  })
-}
-
-test "Turkish ı and İ don't match I and i, and a direction mark is refused" with scenarios {
-  with_lounge(() => {
-    expect lounge("show Gece -s Kış -s KIŞ -s İzmir -s izmir")
-      .ends_with("Songs: Kış, KIŞ, İzmir, izmir")
-    for mark in ["\u{200e}", "\u{200f}", "\u{61c}"] {
-      expect run_command("played 2025-03-01 Gece{mark}").exit_code == 2
-    }
-  })
-}
-
-test "nothing can be given a name that can't be seen" with scenarios {
-  arguments = each(
-    "show \u{200b}",
-    "show Revue -s \u{200b}",
-    "show Revue -p \u{200b}",
-    "board \u{200b} --people 9 --on 2025-03-01 --until 2025-03-08",
-    "split Miami \u{200b} --people 9",
-    "played 2025-03-01 Piano --add \u{200b}",
-  )
-
-  with_lounge(() => {
-    set_sail()
-    expect run_command(arguments).exit_code == 2
-  })
-}
-
-test "a logbook that already has invisible or look-alike names can be put right" with scenarios {
-  with_lounge(() => {
-    write_file("lounge.json", `{"shows":{"Piano":{},"Piano\u200b":{"max_sea":1},"\u200b":{}}}`)
-    lounge("retire \u{200b}")
-    lounge("retire piano")
-    expect lounge("shows") == "Piano\u{200b} (seas up to 1 m)"
-    lounge("retire piano")
-    expect lounge("shows") == "There are no shows."
-  })
-}
-
-test "part of a group can go ashore and come back" with scenarios {
-  with_lounge(() => {
-    lounge("board Miami --people 1200 --on 2025-03-01 --until 2025-03-08")
-    lounge("split miami Overland --people 40")
-    lounge("leave overland 2025-03-03")
-    lounge("rejoin overland --on 2025-03-05 --until 2025-03-08")
-    expect lounge("groups") == """
-      Miami     1,160  boards 2025-03-01, leaves 2025-03-08
-      Overland     40  boards 2025-03-01, leaves 2025-03-03; boards 2025-03-05, leaves 2025-03-08
-      """
-  })
-}
-
-test "a group can rejoin on the day that it leaves, and leave changes only its last stay"
-    with scenarios {
-  with_lounge(() => {
-    lounge("board Miami --people 9 --on 2025-03-01 --until 2025-03-03")
-    lounge("rejoin Miami --on 2025-03-03 --until 2025-03-08")
-    expect lounge("leave Miami 2025-03-05")
-      == "Miami  9  boards 2025-03-01, leaves 2025-03-03; boards 2025-03-03, leaves 2025-03-05"
-    expect_refusal(
-      "leave Miami 2025-03-02",
-      "Miami has to leave after it last boards, on 2025-03-03",
-    )
-    expect_refusal(
-      "rejoin Miami --on 2025-03-04 --until 2025-03-09",
-      "Miami can't rejoin before it leaves, on 2025-03-05",
-    )
-  })
-}
-
-test "a group can't be counted twice, or leave before it boards" with scenarios {
-  with_lounge(() => {
-    board = "board Miami --people 9 --on 2025-03-01 --until 2025-03-08"
-    lounge(board)
-    expect_refusal(board, "there's already a group called Miami")
-    expect_refusal("split Miami MIAMI --people 1", "there's already a group called Miami")
-    expect_refusal("split Miami All --people 9", "--people has to be fewer than the 9 in Miami")
-    expect_refusal(
-      "leave Miami 2025-03-01",
-      "Miami has to leave after it last boards, on 2025-03-01",
-    )
-    expect_refusal(
-      "rejoin Miami --on 2025-03-07 --until 2025-03-09",
-      "Miami can't rejoin before it leaves, on 2025-03-08",
-    )
-
-    lounge("remove-group miami")
-    expect_refusal("leave Miami 2025-03-04", "there's no group called Miami")
-    expect lounge("groups") == "There are no groups."
-  })
-}
-
-test "a show needs all of its performers, and seas that are known to be within its limit"
-    with scenarios {
-  with_lounge(() => {
-    lounge("show Aerial -p Ana -p Bo --max-sea 1.5")
-    lounge("available 2025-03-01..2025-03-05 ana bo")
-    lounge("unavailable 2025-03-02 BO")
-    lounge("sea 2025-03-01..2025-03-04 1.5")
-    lounge("sea 2025-03-03 1.51")
-    for (day, sea, verdict) in [
-      (1, "1.5 m", "can play"),
-      (2, "1.5 m", "can't play: Bo isn't available"),
-      (3, "1.51 m", "can't play: seas of 1.51 m are over its limit of 1.5 m"),
-      (4, "1.5 m", "can play"),
-      (5, "unknown", "can't play: the seas haven't been entered"),
-      (6, "unknown", "can't play: Ana isn't available"),
-    ] {
-      expect lounge("possible 2025-03-0{day}") == "Seas on 2025-03-0{day}: {sea}\nAerial  {verdict}"
-    }
-
-    expect_refusal("unavailable 2025-03-01 Bo Anna", "no show has a performer called Anna")
-  })
-}
+// Runs a scene on a simulated machine, where each command that it types runs the real main.
+pub fn with_lounge(scene: fn()) { scenarios.run(main, autostart: false, scene) }
 
 test "a repeat counts those who were aboard for it and are still aboard, once each" with scenarios {
   with_lounge(() => {
@@ -701,15 +419,6 @@ test "a printed evening that becomes impossible is reported at once, and replace
   })
 }
 
-// Revue is the only show, and is printed for the 3rd.
-fn print_revue() {
-  lounge("show Revue -s Memory -s Cabaret -s Duet -p Ana -p Bo --max-sea 2.5")
-  lounge("board Miami --people 1200 --on 2025-03-01 --until 2025-03-08")
-  lounge("sea 2025-03-01..2025-03-07 1")
-  lounge("available 2025-03-01..2025-03-07 Ana Bo")
-  lounge("print 2025-03-03")
-}
-
 test "forget warns at once of a printed evening that it brings back impossible" with scenarios {
   with_lounge(() => {
     print_revue()
@@ -721,8 +430,6 @@ test "forget warns at once of a printed evening that it brings back impossible" 
       """
   })
 }
-
-const lost_duet = "Revue was printed for 2025-03-03 with songs that it no longer has: Memory, Duet."
 
 test "a printed evening keeps the songs that its show has lost, with a warning" with scenarios {
   with_lounge(() => {
@@ -855,19 +562,6 @@ test "assumed seas allow a show with a limit, but only with a standby" with scen
   })
 }
 
-// Everyone has seen the three shows that have no limit. Each evening from the 2nd to the 4th has
-// one fresh show, and no seas are entered.
-fn see_every_standby() {
-  for at, show in ["Revue", "Aerial", "Magic"] {
-    lounge("show {show} -p {show}Cast --max-sea 2")
-    lounge("available {march(2 + at)} {show}Cast")
-  }
-
-  for show in ["Quiz", "Piano", "Comedy"] { lounge("show {show}") }
-  lounge("board Miami --people 9 --on 2025-03-01 --until 2025-03-05")
-  lounge("played 2025-03-01 Quiz Piano Comedy")
-}
-
 test "standbys that tie take turns, but one with a lower Expected goes first" with scenarios {
   with_lounge(() => {
     see_every_standby()
@@ -924,22 +618,6 @@ test "a standby that was printed earlier counts as the previous evening's" with 
     lounge("retire Piano")
     expect lineups("plan 2025-03-03") == "printed Aerial, standby Comedy"
   })
-}
-
-// Prints Revue for the 3rd, with Piano as its standby and Quiz to spare, and returns the report.
-fn print_with_standby() -> ignorable Text {
-  lounge("show Revue -s Memory -s Duet -p Ana --max-sea 2.5")
-  lounge("show Aerial -p Ana --max-sea 1.5")
-  lounge("show Quiz -p Cy")
-  lounge("show Piano -s Memory -s Imagine -p Bo")
-  lounge("board Miami --people 1200 --on 2025-03-01 --until 2025-03-05")
-  lounge("board Nassau --people 800 --on 2025-03-02 --until 2025-03-05")
-  lounge("sea 2025-03-04 5")
-  lounge("available 2025-03-03 Ana Bo Cy")
-  lounge("available 2025-03-04 Bo")
-  lounge("played 2025-03-01 Piano")
-  lounge("played 2025-03-02 Quiz")
-  lounge("print 2025-03-03..2025-03-04 --assume-sea 2.5")
 }
 
 test "a first choice and its standby are held, and the standby isn't expected" with scenarios {
