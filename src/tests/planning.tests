@@ -3,7 +3,6 @@ import server/scenarios
 import /src/main { with_lounge }
 import ./helpers/calendar { march }
 import ./helpers/fixtures { set_sail }
-import ./helpers/model { Act }
 import ./helpers/replies { expected_counts, read_plan }
 import ./helpers/terminal { lounge }
 
