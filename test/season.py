@@ -4,23 +4,12 @@
 Groups board every fifth day and stay for ten, and there are storms. The director only knows the
 coming week, and yet passengers should see far fewer repeats than if the shows just took turns.
 """
-import datetime
-import os
 import random
-import subprocess
+
+from helpers import date, dates, lounge
 
 DAYS = 60
 SHOWS = 12
-
-
-def lounge(*arguments):
-    command = [os.environ["PROGRAM"], *map(str, arguments)]
-    return subprocess.run(command, check=True, stdout=subprocess.PIPE, text=True).stdout
-
-
-def date(day):
-    return datetime.date(2025, 1, 1) + datetime.timedelta(day)
-
 
 rng = random.Random(1)
 limits = [5 if show < 3 else 2 for show in range(SHOWS)]
@@ -69,7 +58,7 @@ for day in range(DAYS):
 print(f"{chosen_repeats} repeats, against {in_turn_repeats} by taking turns")
 assert chosen_repeats < 0.75 * in_turn_repeats
 
-month = f"{date(DAYS)}..{date(DAYS + 29)}"
+month = dates(DAYS, DAYS + 29)
 lounge("board", "World", "--people", 1000000, "--on", date(0), "--until", date(DAYS + 30))
 lounge("sea", month, 1)
 lounge("available", month, "Band")

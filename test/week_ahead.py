@@ -3,10 +3,10 @@
 
 With --assume-sea, far fewer seats should see a repeat, and no show plays in seas beyond its limit.
 """
-import datetime
 import os
 import random
-import subprocess
+
+from helpers import date, dates, lounge
 
 DAYS = 56
 
@@ -16,15 +16,7 @@ seas = [rng.choice([1, 1, 1, 1, 2, 2, 2, 3.5, 5]) for _ in range(DAYS + 5)]
 groups = {day: rng.randint(300, 1500) for day in range(-3, DAYS + 7, 3)}
 
 
-def date(day):
-    return datetime.date(2025, 1, 1) + datetime.timedelta(day)
-
-
-def share_of_repeats(logbook, *options):
-    def lounge(*arguments):
-        command = [os.environ["PROGRAM"], "--logbook", logbook, *map(str, arguments)]
-        return subprocess.run(command, check=True, stdout=subprocess.PIPE, text=True).stdout
-
+def share_of_repeats(*options):
     for show, limit in limits.items():
         lounge("show", show, *(["--max-sea", limit] if limit else []))
     for day, people in groups.items():
@@ -35,7 +27,7 @@ def share_of_repeats(logbook, *options):
     seats = repeats = 0
     for day in range(DAYS):
         lounge("sea", date(day + 4), seas[day + 4])
-        tonight = lounge("print", f"{date(day)}..{date(day + 6)}", *options).splitlines()[1]
+        tonight = lounge("print", dates(day, day + 6), *options).splitlines()[1]
         _, _, aboard, _, show, seen, _ = tonight.replace(",", "").split()
         assert limits[show] is None or seas[day] <= limits[show], tonight
         seats += int(aboard)
@@ -44,7 +36,8 @@ def share_of_repeats(logbook, *options):
     return repeats / seats
 
 
-cautious = share_of_repeats("cautious.json")
-hopeful = share_of_repeats("hopeful.json", "--assume-sea", 2.5)
+cautious = share_of_repeats()
+os.remove("lounge.json")
+hopeful = share_of_repeats("--assume-sea", 2.5)
 print(f"{hopeful:.0%} of seats saw a repeat, against {cautious:.0%} without --assume-sea")
 assert hopeful < cautious / 3

@@ -1,26 +1,13 @@
 #!/usr/bin/env python3
 """Plans a week in the middle of long cruises, which has to take under five seconds."""
-import datetime
 import itertools
 import os
 import random
 import resource
-import subprocess
+
+from helpers import date, dates, lounge
 
 MAX_SECONDS = 5
-
-
-def lounge(*arguments):
-    command = [os.environ["PROGRAM"], *map(str, arguments)]
-    return subprocess.run(command, check=True, stdout=subprocess.PIPE, text=True).stdout
-
-
-def date(day):
-    return datetime.date(2025, 1, 1) + datetime.timedelta(day)
-
-
-def dates(first, last):
-    return f"{date(first)}..{date(last)}"
 
 
 def processor_seconds():
@@ -38,7 +25,7 @@ def plan_in_time(*arguments):
     return [line.split()[-1] for line in report.splitlines() if " draft " in line]
 
 
-def check_reviewed_cruise():
+def check_twelve_leg_cruise():
     """It's sold in 12 legs, with a group for each pair of ports, so 42 are aboard halfway."""
     for show in range(40):
         songs = [f"--song=song{(show * 37 + n * n * 11 + show * n) % 307}" for n in range(1, 16)]
@@ -89,4 +76,4 @@ def check_drawn_cruise(rng):
 for seed in range(4):
     check_drawn_cruise(random.Random(seed))
     os.remove("lounge.json")
-check_reviewed_cruise()
+check_twelve_leg_cruise()
