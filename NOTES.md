@@ -18,11 +18,10 @@
 ## Other rules
 
 ### Groups, seas and performers
-- A group is aboard for the evening of the day that it boards, and not for that of the day that it leaves.
 - A group has 1 to 1,000,000 people, and a name that no earlier group has. To correct one, remove it and board it again, which loses nothing.
 - A group can rejoin on the day that it leaves, or later.
 - Seas exactly at a show's limit are within it. Heights have at most two decimal places.
-- A performer is unavailable until entered. One who's in no show is refused, as a likely misspelling.
+- A performer who's in no show is refused, as a likely misspelling.
 
 ### Names
 - Names keep their first spelling, and ignore the spaces around them. Any run of spaces inside one counts as one space. ‘ and ’ match ', and “ and ” match ", but other punctuation counts. Songs with one name are one song, in any show.
@@ -54,4 +53,4 @@
 - Of plans with equal repeats, the search prefers the one whose repeats come later, and then the one with longer gaps between them.
 - Over a long range of dates, each week is chosen with a view of the later evenings that were asked for, until everyone who boards within a fortnight of its start has left.
 - A performer whose entries end may just not be entered yet, so no fresh show is held back to cover for them until `unavailable` says so.
-- An evening with no sea entry may save a show for any other. For one with entered seas, `--assume-sea` doesn't lift the limit that README.md gives.
+- An evening with no sea entry may save a show for any other, even one outside the dates asked for.
