@@ -26,7 +26,13 @@ pub fn Span.has(self, date: Date) -> Bool {
   @first <= date <= @last
 }
 
-pub fn Span.list(self) -> List<Date> { @first.through(@last) }
+pub fn Span.list(self) -> List<Date> {
+  // It has each of the evenings once, in order.
+  claim every date: Date { result.has(date) == @has(date) }
+  claim every at in 1..result.size { result[at - 1] < result[at] }
+
+  @first.through(@last)
+}
 
 test "a span reads back as it was written" (span: Span) { expect Span.read("{span}") == span }
 
