@@ -33,6 +33,23 @@ fn choose(book: Logbook, options: PlanOptions) -> Plan {
     succeeds and identical(result, planner.plan(book, options.dates, options.assumed_sea))
   }
 
+  // With or without a named show, the plan follows the same rules.
+  claim if succeeds { result.dates == options.dates }
+  claim if succeeds {
+    every evening: Date {
+      if options.dates.has(evening) {
+        is_allowed(book, options.assumed_sea, evening, result.bill(evening))
+          and is_expected(book, result.expected, evening, result.bill(evening))
+      }
+    }
+  }
+
+  claim if succeeds {
+    every evening, lineup in result.lineups {
+      has_right_standby(book, result.expected, evening, lineup)
+    }
+  }
+
   show = options.show else return planner.plan(book, options.dates, options.assumed_sea)
   named_show.plan(book, options.dates.first, show, options.assumed_sea)
 }
@@ -80,17 +97,6 @@ pub fn print(edit book: Logbook, options: PlanOptions) -> Text {
   }
 
   plan = choose(book, options)
-
-  // With or without a named show, the plan follows the same rules.
-  prove plan.dates == options.dates
-  prove every date: Date {
-    if plan.dates.has(date) {
-      is_allowed(book, options.assumed_sea, date, plan.bill(date))
-        and is_expected(book, plan.expected, date, plan.bill(date))
-    }
-  }
-
-  prove every date, lineup in plan.lineups { has_right_standby(book, plan.expected, date, lineup) }
 
   // These come first, to say why a printed show is being replaced.
   notes = plan_report.footnotes(book, options.dates)
